@@ -1,0 +1,55 @@
+// Reads the text of `error.stack`, as Chrome, Edge, Firefox and Safari write it.
+
+// A place in a compressed script. Browsers count lines and columns from 1.
+pub data Position { line: Int, column: Int }
+
+pub Position is Ordered
+
+// `script` is the script's URL, without a query or a fragment.
+pub data Location { script: Str, position: Position }
+
+// Lists where each call was, innermost first. It leaves out the message, built-in functions and
+// browser extensions, which all depend on the browser and not on the bug.
+pub fn parse(stack: Str) -> List<Location> {
+  lines = stack.lines()
+
+  // Chrome puts the message above the frames, where it could pass for a frame of another browser.
+  is_chrome = lines.any(is_chrome_frame)
+  lines.filter_map(line => {
+    parse_location(try if is_chrome { chrome_location(line) } else { firefox_location(line) })
+  })
+}
+
+fn is_chrome_frame(line: Str) -> Bool { line.trim_start().starts_with("at ") }
+
+// Finds the location in "at name (LOCATION)", "at LOCATION" or "at async LOCATION".
+fn chrome_location(line: Str) -> Str? {
+  frame = try line.trim().strip_prefix("at ")
+  call = frame.strip_suffix(")") else return frame.trim_prefix("async ")
+  call.cut_text(" (").1
+}
+
+// Finds the location in "name@LOCATION". Safari writes the same, or the location by itself.
+fn firefox_location(line: Str) -> Str? {
+  frame = line.trim()
+  (name, location) = frame.cut('@')
+
+  // A URL can have an @ of its own.
+  if name.contains("://") { frame } else { location }
+}
+
+// Reads "URL:LINE:COLUMN".
+fn parse_location(text: Str) -> Location? {
+  (rest, column) = text.cut_last(':')
+  (url, line) = rest.cut_last(':')
+  position = Position { line: try (try line).to_int(), column: try (try column).to_int() }
+
+  // A space marks code that `eval` ran, whose position isn't a place in any script.
+  if url.has(' ') or url == "<anonymous>" or is_extension(url) { return none }
+  Location { script: url.cut('?').0.cut('#').0, position }
+}
+
+fn is_extension(url: Str) -> Bool {
+  scheme = url.cut(':').0
+  scheme.ends_with("-extension") or scheme == "webkit-masked-url"
+}

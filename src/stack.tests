@@ -1,0 +1,54 @@
+fn places(lines: [Str]) -> List<Text> {
+  text = lines.join("\n")
+  parse(text).map(found => "{found.script} {found.position.line} {found.position.column}")
+}
+
+test "each browser's stack gives the same locations" {
+  expected: List<Text> = ["https://c.example/app.js 1 20", "https://c.example:8443/lib.js 2 7"]
+  chrome = [
+    "TypeError: Cannot read properties of undefined (reading 'id')",
+    "    at Object.t [as render] (https://c.example/app.js:1:20)",
+    "    at Array.map (<anonymous>)",
+    "    at async Promise.all (index 0)",
+    "    at async https://c.example:8443/lib.js:2:7",
+  ]
+  firefox = ["t/<@https://c.example/app.js:1:20", "async*@https://c.example:8443/lib.js:2:7", ""]
+  safari = [
+    "global code@https://c.example/app.js:1:20",
+    "map@[native code]",
+    "https://c.example:8443/lib.js:2:7",
+  ]
+  expect places(chrome) == expected
+  expect places(firefox) == expected
+  expect places(safari) == expected
+}
+
+test "a URL loses its query and fragment, and keeps the rest" {
+  url = "https://c.example/@ui/(home)/a.js"
+  place = "{url}{each("", "?v=1:2", "#top")}:3:4"
+  line = each("  at f ({place})", "  at {place}", "f@{place}", place)
+  expect places([line]) == ["{url} 3 4"]
+}
+
+test "a message that looks like a frame isn't one" {
+  expect places(["Error: no mail for ann@host:10:30", "    at f (a.js:1:2)"]) == ["a.js 1 2"]
+}
+
+test "extensions, evaluated code and broken lines have no location" {
+  line = each(
+    "    at f (chrome-extension://abc/app.js:1:2)",
+    "f@moz-extension://abc/app.js:1:2",
+    "f@webkit-masked-url://hidden/:1:2",
+    "    at eval (eval at f (https://c.example/a.js:1:2), <anonymous>:1:1)",
+    "@https://c.example/a.js line 1 > eval:1:1",
+    "    at <anonymous>:1:1",
+    "    at f (https://c.example/a.js:1:2",
+    "    at f (https://c.example/a.js:1:99999999999999999999)",
+    "",
+  )
+  expect places([line]).is_empty()
+}
+
+test "any text gives at most one location for each line" (text: Text) {
+  expect parse(text).size <= text.lines().size
+}
