@@ -14,7 +14,7 @@ fn Span.covers(self, position: Position) -> Bool { @start <= position and positi
 // of the span directly around it.
 type Script { spans: List<Span>, parents: List<Size?> }
 
-pub type Table { scripts: Map<Text, Script> }
+pub type Table { pub readonly release: Text, scripts: Map<Text, Script> }
 
 type Name = Text where not it.is_blank(), "can't be blank"
 type Ordinal = Int where it >= 1, "must be 1 or more"
@@ -39,9 +39,9 @@ pub Overlap is Shown {
   }
 }
 
-pub fn Table.empty() -> Table { Table { scripts: Map() } }
+pub fn Table.empty(release: Str) -> Table { Table { release, scripts: Map() } }
 
-pub fn Table.parse(text: Str) -> Table {
+pub fn Table.parse(release: Str, text: Str) -> Table {
   var spans_by_script = Map<Text, List<Span>>()
   for row in csv.decode<Row>(text, ',') {
     spans_by_script.get_or_insert(row.script, []).push(Span {
@@ -53,7 +53,7 @@ pub fn Table.parse(text: Str) -> Table {
 
   var scripts = Map<Text, Script>()
   for (name, spans) in spans_by_script.into_list() { scripts[name] = Script.new(name, spans) }
-  Table { scripts }
+  Table { release, scripts }
 }
 
 fn Script.new(name: Str, unsorted: [Span]) -> Script {

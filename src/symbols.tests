@@ -1,5 +1,5 @@
 fn table_of(rows: Str) -> Table {
-  Table.parse("script,start_line,start_column,end_line,end_column,function,source\n{rows}")
+  Table.parse("r1", "script,start_line,start_column,end_line,end_column,function,source\n{rows}")
 }
 
 fn Table.name_at(self, script: Str, line: Int, column: Int) -> Text? {

@@ -1,0 +1,63 @@
+// Reduces a report to what it shares with every other report of the same bug.
+import codec
+import json { Json }
+import sha256
+import ./framework { Framework }
+import ./recursion
+import ./reports { Report }
+import ./stack { Location, Position }
+import ./symbols { Function, Table }
+
+// An untranslated frame names its release, since the same position is other code in another one.
+pub type Frame =
+  | translated(Function)
+  | untranslated(release: Text, script: Text, position: Position)
+
+// Reports are in the same group exactly when their signatures are equal.
+pub type Signature = calls(List<Frame>) | no_stack(message: Text)
+
+Signature is Json
+
+pub fn Signature.of(report: Report, symbols: Table, framework: Framework) -> Signature {
+  // Positions are translated only with their own release's table.
+  proved require symbols.release == report.release
+
+  var frames = stack.parse(report.stack else "").map(location => translate(location, symbols))
+  if frames.is_empty() { return :no_stack(without_ids(report.message else "")) }
+
+  // If every frame is the framework's, they're all there is to tell this error from others.
+  if frames.any(frame => not framework.owns(frame.file())) {
+    frames.retain(frame => not framework.owns(frame.file()))
+  }
+
+  :calls(recursion.collapse(frames))
+}
+
+fn translate(location: Location, symbols: Table) -> Frame {
+  match symbols.translate(location) {
+    some(function) => :translated(function)
+    none => :untranslated(symbols.release, location.script, location.position)
+  }
+}
+
+fn Frame.file(self) -> Str {
+  match self {
+    :translated(function) => function.source
+    :untranslated(_, script, _) => script
+  }
+}
+
+// Replaces each word that has a digit, since it's likely to be an id, a count or a time.
+fn without_ids(message: Str) -> Text {
+  message.words()
+    .map(word => if word.bytes.any(byte => byte.is_digit()) { "#" } else { word })
+    .join(" ")
+}
+
+pub const id_size = 16
+
+// People record fixes by this id, so it has to stay the same from one version of this program to
+// the next. Renaming a case or a field inside a Signature would change it.
+pub fn Signature.id(self) -> Text {
+  codec.hex(sha256.sha256(json.encode(self))).first_bytes(id_size)
+}

@@ -1,0 +1,62 @@
+import ./framework
+
+// Makes a table in which each letter is a function, and takes up ten columns: 10 to 19 for the
+// first, and so on. A capital is the framework's.
+fn table_of(release: Str, letters: Str) -> Table {
+  var text = "script,start_line,start_column,end_line,end_column,function,source\n"
+  for at, letter in letters.char_list() {
+    folder = if letter is 'A'..='Z' { "node_modules" } else { "src" }
+    text.add("app.js,1,{at + 1}0,1,{at + 1}9,{letter},{folder}/x.js\n")
+  }
+
+  Table.parse(release, text)
+}
+
+fn sign(symbols: Table, columns: [Int], message: Str = "Error") -> Signature {
+  frames = columns.map(column => "t@app.js:1:{column}").join("\n")
+  report = Report {
+    time: Moment.epoch(),
+    release: symbols.release,
+    user: none,
+    message,
+    stack: frames,
+  }
+
+  Signature.of(report, symbols, Framework.parse(framework.default_patterns))
+}
+
+fn own_frames(letters: Str) -> List<Frame> {
+  letters.char_list()
+    .map(letter => Frame.translated(Function { name: "{letter}", source: "src/x.js" }))
+}
+
+test "one bug has one signature in all its disguises" {
+  r1 = table_of("r1", "abcF")
+  expected = Signature.calls(own_frames("abc"))
+  expect sign(r1, [10, 20, 30]) == expected
+  expect sign(r1, [15, 25, 35], "in other words") == expected
+  expect sign(r1, [40, 10, 20, 41, 21, 42, 22, 30, 43]) == expected
+  expect sign(table_of("r2", "Fcba"), [40, 30, 20]) == expected
+}
+
+test "the same position in two releases isn't taken for the same code" {
+  expect sign(table_of("r1", "ab"), [10]) != sign(table_of("r2", "ba"), [10])
+  expect sign(Table.empty("r1"), [10]) != sign(Table.empty("r2"), [10])
+}
+
+test "errors that are wholly inside the framework stay apart" {
+  r1 = table_of("r1", "FG")
+  expect sign(r1, [10]) != sign(r1, [20])
+  expect sign(r1, [10]) == sign(table_of("r2", "GF"), [20, 21])
+}
+
+test "with no stack, the message is compared without its ids" {
+  expect sign(Table.empty("r1"), [], "No disk  vol-0a1f after 30s")
+    == :no_stack("No disk # after #")
+}
+
+test "ids that people have recorded stay the same" {
+  expect Signature.calls(own_frames("a")).id() == "d3d60076d5d83ec6"
+  expect sign(Table.empty("r1"), [10]).id() == "ad45dabed5dcb8af"
+  expect Signature.no_stack("Script error.").id() == "07ae23e32cac2c87"
+}
