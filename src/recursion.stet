@@ -27,6 +27,18 @@ pub fn collapse<T: Key + Copy>(frames: [T]) -> List<T> {
   kept
 }
 
+// Finds the frames of the outermost recursion, if there is one.
+pub fn outermost_cycle<T: Key + Copy>(frames: [T]) -> [T]? {
+  last_at = last_positions(frames)
+  var cycles = List<(Size, Size)>()
+  for at, frame in frames {
+    if last_at[frame] > at { cycles.push((at, last_at[frame])) }
+  }
+
+  (start, end) = try cycles.max_by(cycle => cycle.1)
+  frames[start..end]
+}
+
 spec fn has_no_repeats<T: Exact + Equal>(frames: [T]) -> Bool {
   every j in 0..frames.size {
     every i in 0..j { frames[i] != frames[j] }
@@ -57,4 +69,9 @@ test "direct and mutual recursion collapse alike, at any depth" {
 
 test "separate recursions are each collapsed, and the calls between them stay" {
   expect collapse("aaabcdcdce".bytes) == "abce".bytes
+}
+
+test "the outermost cycle leaves out what called it and what it called" {
+  expect outermost_cycle("ffwlwowm".bytes) == "wlwo".bytes
+  expect outermost_cycle("fwm".bytes) is none
 }

@@ -14,7 +14,10 @@ pub type Frame =
   | untranslated(release: Text, script: Text, position: Position)
 
 // Reports are in the same group exactly when their signatures are equal.
-pub type Signature = calls(List<Frame>) | no_stack(message: Text)
+pub type Signature =
+  | calls(List<Frame>)           // innermost first
+  | stack_overflow(List<Frame>)  // the functions that call each other, sorted
+  | no_stack(message: Text)
 
 Signature is Json
 
@@ -30,7 +33,17 @@ pub fn Signature.of(report: Report, symbols: Table, framework: Framework) -> Sig
     frames.retain(frame => not framework.owns(frame.file()))
   }
 
+  // The stack can run out anywhere in a cycle, and the browser cuts off the other end.
+  if is_stack_overflow(report.message else "")
+      and recursion.outermost_cycle(frames) is some(cycle) {
+    return :stack_overflow(Set.of(cycle).keys().sorted_by(frame => frame.describe()))
+  }
+
   :calls(recursion.collapse(frames))
+}
+
+fn is_stack_overflow(message: Str) -> Bool {
+  message.contains("Maximum call stack size exceeded") or message.contains("too much recursion")
 }
 
 fn translate(location: Location, symbols: Table) -> Frame {
@@ -44,6 +57,13 @@ fn Frame.file(self) -> Str {
   match self {
     :translated(function) => function.source
     :untranslated(_, script, _) => script
+  }
+}
+
+pub fn Frame.describe(self) -> Text {
+  match self {
+    :translated(function) => "{function.name} ({function.source})"
+    :untranslated(_, script, position) => "{script}:{position.line}:{position.column}"
   }
 }
 

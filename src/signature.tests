@@ -50,6 +50,16 @@ test "errors that are wholly inside the framework stay apart" {
   expect sign(r1, [10]) == sign(table_of("r2", "GF"), [20, 21])
 }
 
+test "a stack overflow has one signature, wherever the stack ran out or was cut" {
+  r1 = table_of("r1", "abcd")
+  message =
+    each("RangeError: Maximum call stack size exceeded", "InternalError: too much recursion")
+  phase = each(0..3)
+  var columns = List.filled_by(each(4..10), at => (at + phase) % 3 * 10 + 10)
+  if each(false, true) { columns.insert(0, 40) }
+  expect sign(r1, columns, message) == :stack_overflow(own_frames("abc"))
+}
+
 test "with no stack, the message is compared without its ids" {
   expect sign(Table.empty("r1"), [], "No disk  vol-0a1f after 30s")
     == :no_stack("No disk # after #")
@@ -58,5 +68,6 @@ test "with no stack, the message is compared without its ids" {
 test "ids that people have recorded stay the same" {
   expect Signature.calls(own_frames("a")).id() == "d3d60076d5d83ec6"
   expect sign(Table.empty("r1"), [10]).id() == "ad45dabed5dcb8af"
+  expect Signature.stack_overflow(own_frames("a")).id() == "0189f37d5c0e3df9"
   expect Signature.no_stack("Script error.").id() == "07ae23e32cac2c87"
 }
