@@ -1,0 +1,106 @@
+// Counts reports and people for each signature. The order of the reports makes no difference.
+import time { Date }
+import ./reports { Report }
+import ./signature { Signature }
+
+// What one group did on one day. A report with no user adds no person.
+type Activity { reports: Size = 0, users: Set<Text> = Set(), releases: Set<Text> = Set() }
+
+pub type Group {
+  pub readonly first_seen: Moment,
+  pub readonly first_message: Text,
+  days: Map<Date, Activity> = Map(),
+  pub readonly added: ProofOnly<List<Report>> = proof_only([]),
+}
+  // What's kept for a day is just what that day's reports say.
+  claim every day: Date {
+    @reports_on(day) == @added.count(report => report.day() == day)
+  }
+  claim every day: Date, user: Text { @counts(user, day) == was_hit(user, day, @added) }
+  claim every day: Date, release: Text {
+    @came_from(release, day) == was_sent(release, day, @added)
+  }
+
+spec fn Group.counts(self, user: Str, day: Date) -> Bool {
+  @days.get(day) is some(activity) and activity.users.has(user)
+}
+
+spec fn was_hit(user: Str, day: Date, reports: [Report]) -> Bool {
+  reports.any(report => report.day() == day and report.user == user)
+}
+
+pub spec fn was_sent(release: Str, day: Date, reports: [Report]) -> Bool {
+  reports.any(report => report.day() == day and report.release == release)
+}
+
+fn Group.add(edit self, report: Report) {
+  claim @added == old @added + [report]
+
+  // A person is counted the first time that they're hit on a day, and never again.
+  spec is_first_time = report.user is some(user) and not was_hit(user, report.day(), old @added)
+  claim @users_on(report.day())
+    == (old self).users_on(report.day()) + if is_first_time { 1 } else { 0 }
+  claim every day: Date {
+    day == report.day() or @users_on(day) == (old self).users_on(day)
+  }
+
+  prove is_first_time == (report.user is some(user) and not @counts(user, report.day()))
+  message = report.message else ""
+  if (report.time, message[..]) < (@first_seen, @first_message[..]) {
+    @first_seen = report.time
+    @first_message = message
+  }
+
+  edit activity = @days.get_or_insert(report.day(), Activity {})
+  activity.reports += 1
+  activity.releases.add(report.release)
+  if report.user is some(user) { activity.users.add(user) }
+  @added = proof_only(@added + [report])
+}
+
+pub fn Group.reports_on(self, day: Date) -> Size { @days.get(day)?.reports else 0 }
+
+pub fn Group.users_on(self, day: Date) -> Size { @days.get(day)?.users.size else 0 }
+
+pub fn Group.came_from(self, release: Str, day: Date) -> Bool {
+  @days.get(day) is some(activity) and activity.releases.has(release)
+}
+
+pub fn Group.releases(self) -> Set<Text> {
+  var releases = Set<Text>()
+  for _, activity in @days { releases.add_all(activity.releases) }
+  releases
+}
+
+pub type Groups { pub readonly by_signature: Map<Signature, Group> = Map() }
+
+pub fn Groups.new() -> Groups { Groups {} }
+
+pub fn Groups.add(edit self, signature: Signature, report: Report) {
+  // The report joins its signature's group once, and no other group changes.
+  claim @by_signature.has(signature)
+  claim @reports_of(signature) == (old self).reports_of(signature) + [report]
+  claim every other: Signature {
+    other == signature or identical(@by_signature.get(other), (old @by_signature).get(other))
+  }
+
+  edit group = @by_signature.get_or_insert_by(signature, () => {
+    Group { first_seen: report.time, first_message: report.message else "" }
+  })
+
+  group.add(report)
+}
+
+spec fn Groups.reports_of(self, signature: Signature) -> [Report] {
+  if @by_signature.get(signature) is some(group) { group.added } else { [] }
+}
+
+// A person who is in several groups counts once here too.
+pub fn Groups.users_on(self, day: Date) -> Size {
+  var users = Set<Text>()
+  for _, group in @by_signature {
+    if group.days.get(day) is some(activity) { users.add_all(activity.users) }
+  }
+
+  users.size
+}
