@@ -1,5 +1,6 @@
 // Values that several modules' tests use. A day is given by its number in January 2027.
 import time { Date }
+import ./groups { Group, Groups }
 import ./releases { Release, Releases }
 import ./reports { Report }
 
@@ -20,4 +21,10 @@ pub fn three_releases() -> Releases { Releases.parse(releases_file) }
 
 pub fn release(number: Int) -> Release {
   three_releases().get("r{number}") else panic("the releases are r1 to r3")
+}
+
+pub fn group_of(reports: [Report]) -> Group {
+  var groups = Groups()
+  for report in reports { groups.add(:no_stack("Error"), report) }
+  groups.by_signature.value_at(0)
 }

@@ -1,0 +1,58 @@
+// Compares a group's day with the week before it.
+import time { Date }
+import ./groups { Group }
+import ./sessions { Sessions }
+
+const days_compared = 7
+
+// Below this, a day on which nobody was hit is likely to be chance.
+const min_expected_users = 3
+
+// Over several days, `users` adds up each day's count, as `sessions` does.
+pub data Rate { users: Int, sessions: Int } where users >= 0 and sessions > 0
+
+// A rate is none if there's no session total for it.
+pub data Trend { today: Rate?, before: Rate? }
+
+pub fn Trend.of(group: Group, day: Date, sessions: Sessions) -> Trend {
+  var rates = List<Rate>()
+  for days_ago in 1..=days_compared {
+    earlier = day.plus_days(-days_ago) else break
+
+    // The days before the bug existed would make its usual rate look lower than it is.
+    if earlier < time.date(group.first_seen) { break }
+    if rate_on(group, earlier, sessions) is some(rate) { rates.push(rate) }
+  }
+
+  Trend { today: rate_on(group, day, sessions), before: combined(rates) }
+}
+
+fn rate_on(group: Group, day: Date, sessions: Sessions) -> Rate? {
+  Rate { users: group.users_on(day), sessions: try sessions.on(day) }
+}
+
+fn combined(rates: [Rate]) -> Rate? {
+  if rates.is_empty() { return none }
+  Rate { users: rates.sum(rate => rate.users), sessions: rates.sum(rate => rate.sessions) }
+}
+
+// Whether the rate has at least halved, on a day with enough sessions to tell.
+pub fn Trend.is_fading(self) -> Bool {
+  // Fewer sessions alone never make a bug fade. Even with one more person hit, to allow for
+  // rounding, its rate would be lower than before.
+  claim if result {
+    @today is some(now)
+      and @before is some(usual)
+      and (now.users + 1) * usual.sessions < usual.users * now.sessions
+  }
+
+  today = @today else return false
+  before = @before else return false
+
+  // Both counts are multiplied by `before.sessions`, so that nothing is rounded.
+  expected = i128(before.users) * today.sessions
+  actual = i128(today.users) * before.sessions
+  expected >= i128(min_expected_users) * before.sessions and actual * 2 <= expected
+}
+
+pub fn Rate.per_thousand(self) -> F64 { F64(@users) * 1000.0 / F64(@sessions) }

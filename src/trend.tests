@@ -1,0 +1,41 @@
+import ./reports { Report }
+import ./samples { group_of, january, report_on }
+
+// Takes the users and sessions of each day from January 1, and gives the trend on the last.
+fn trend_after(days: [(Int, Int)]) -> Trend {
+  var reports = List<Report>(), totals = "date,sessions\n"
+  for at, (users, sessions) in days {
+    for user in 0..users { reports.push(report_on(at + 1, "u{user}")) }
+    totals.add("{january(at + 1)},{sessions}\n")
+  }
+
+  Trend.of(group_of(reports), january(days.size), Sessions.parse(totals))
+}
+
+test "a bug fades when its rate halves" {
+  expect trend_after([(10, 1000), (5, 1000)]).is_fading()
+  expect trend_after([(10, 1000), (10, 2000)]).is_fading()
+  expect not trend_after([(10, 1000), (5, 999)]).is_fading()
+}
+
+test "a quiet day isn't fading" {
+  expect not trend_after([(50, 1000), (5, 100)]).is_fading()
+  expect not trend_after([(10, 1000), (0, 299)]).is_fading()
+  expect trend_after([(10, 1000), (0, 300)]).is_fading()
+}
+
+test "nothing fades without session totals" {
+  expect not trend_after([(10, 1000), (0, 0)]).is_fading()
+  expect not trend_after([(10, 0), (0, 1000)]).is_fading()
+}
+
+test "the usual rate covers seven days, since the first report, that have a total" {
+  expect trend_after(List.filled(10, (1, 10))).before == Rate { users: 7, sessions: 70 }
+  days = [(0, 10), (4, 10), (9, 0), (0, 10), (1, 10)]
+  expect trend_after(days).before == Rate { users: 4, sessions: 20 }
+}
+
+test "the largest totals don't overflow" {
+  most = 1 << 56
+  expect trend_after(List.filled(7, (3, most)) + [(1, most)]).is_fading()
+}
