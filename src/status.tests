@@ -1,0 +1,40 @@
+import ./samples { group_of, january, release, report_on }
+import ./trend { Rate }
+
+const no_trend = Trend { today: none, before: none }
+
+// Gives the status on January 5. Each report is a day and a release's number.
+fn status_after(reports: [(Int, Int)], fixes: [Int], trend: Trend = no_trend) -> Status {
+  group = group_of(reports.map(((day, number)) => report_on(day, "ann", "r{number}")))
+  Status.of(group, january(5), trend, [1, 2, 3].map(release), fixes.map(release))
+}
+
+test "a group is new only on its first day" {
+  expect status_after([(5, 1)], []) == :new
+  expect status_after([(4, 1), (5, 2)], []) == :ongoing
+  expect status_after([(4, 1)], []) == :quiet
+}
+
+test "a bug returns in the release that fixed it, or a later one" {
+  expect status_after([(1, 1), (5, 1), (5, each(2, 3))], [2]) == :returning
+  expect status_after([(5, 2)], [2]) == :returning
+}
+
+test "a tab that's still on an old release doesn't bring a bug back" {
+  expect status_after([(1, 1), (5, 1)], [2]) == :ongoing
+}
+
+test "after a second fix, the releases between the two don't bring it back" {
+  expect status_after([(1, 1), (5, 2)], each([2, 3], [3, 2])) == :ongoing
+  expect status_after([(1, 1), (5, 3)], [2, 3]) == :returning
+}
+
+test "a falling rate doesn't hide a return" {
+  falling = Trend {
+    today: Rate { users: 1, sessions: 10 },
+    before: Rate { users: 9, sessions: 10 },
+  }
+
+  expect status_after([(1, 1), (5, 1)], [2], falling) == :fading
+  expect status_after([(1, 1), (5, 2)], [2], falling) == :returning
+}
