@@ -81,3 +81,12 @@ pub const id_size = 16
 pub fn Signature.id(self) -> Text {
   codec.hex(sha256.sha256(json.encode(self))).first_bytes(id_size)
 }
+
+// Says in one line where the error happens.
+pub fn Signature.summary(self) -> Text {
+  match self {
+    :calls(frames) => frames[0].describe()
+    :stack_overflow(frames) => "stack overflow in {frames[0].describe()}"
+    :no_stack(message) => "no stack: {message}"
+  }
+}

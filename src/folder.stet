@@ -1,0 +1,131 @@
+// Reads the input folder. README.md describes its files.
+import io
+import time { Date }
+import ./daily { History }
+import ./fixes { Fixes }
+import ./framework { Framework }
+import ./groups { Groups }
+import ./releases { Releases }
+import ./reports { Report }
+import ./sessions { Sessions }
+import ./signature { Signature }
+import ./symbols { Table }
+
+// Input that no report can be made from.
+pub data BadInput { message: Text }
+
+pub data Loaded { history: History, warnings: List<Text>, has_skipped_input: Bool }
+
+// With no `chosen_day`, this takes the last one in sessions.csv, since a report's time may come
+// from a browser whose clock is wrong.
+pub fn load(folder: Path, chosen_day: Date?) -> Loaded {
+  releases = parse_file(folder, "releases.csv", none, text => Releases.parse(text))
+  sessions = parse_file(folder, "sessions.csv", none, text => Sessions.parse(text))
+  recorded = parse_file(folder, "fixes.csv", fixes.empty_file, text => Fixes.parse(text, releases))
+  patterns = read_optional("{folder}/framework.txt") else framework.default_patterns
+  day = chosen_day
+    else sessions.last_day()
+    else fail BadInput { message: "sessions.csv has no days, so choose one with --day" }
+
+  var loader = Loader { day, releases, framework: Framework.parse(patterns) }
+  for name in io.list_names("{folder}/reports") { loader.read_reports(folder, name) }
+  Loaded {
+    warnings: loader.warnings + loader.unlisted_warning(),
+    has_skipped_input: loader.has_skipped_input,
+    history: History { day, groups: take loader.groups, releases, fixes: recorded, sessions },
+  }
+}
+
+// `if_missing` is the text that stands in for an optional file.
+fn parse_file<T: Owned, E: Shown>(
+  folder: Path,
+  name: Str,
+  if_missing: Str?,
+  parse: fn(Str) -> T fails E,
+) -> T {
+  path: Path = "{folder}/{name}"
+  text = read_optional(path) else if_missing else fail io.error(path, :missing)
+  parse(text) catch e { fail BadInput { message: "{name}: {e}" } }
+}
+
+fn read_optional(path: Path) -> Text? {
+  io.read_text(path) catch io.Error { reason: :missing, .. } { return none }
+}
+
+type Loader {
+  day: Date,
+  releases: Releases,
+  framework: Framework,
+  tables: Map<Text, Table> = Map(),  // Each is read when a report first needs it.
+  groups: Groups = Groups(),
+  warnings: List<Text> = [],
+  has_skipped_input: Bool = false,
+}
+  claim every release, symbols in @tables { symbols.release == release }
+
+fn Loader.read_reports(edit self, folder: Path, name: Str) {
+  if name.starts_with(".") { return }
+  if not name.ends_with(".jsonl") {
+    return @skip("reports/{name}: skipped, since it isn't a .jsonl file")
+  }
+
+  var reader = io.reader("{folder}/reports/{name}")
+  var line_number = 0, bad_lines = 0, first_problem = ""
+  while reader.read_line() is some(line) {
+    line_number += 1
+    if line.trim().is_empty() { continue }
+    report = Report.parse(line) catch e {
+      if bad_lines == 0 { first_problem = "line {line_number}: {e}" }
+      bad_lines += 1
+      continue
+    }
+
+    if report.day() <= @day { @add(folder, report) }
+  }
+
+  if bad_lines > 0 {
+    @skip(
+      "reports/{name}: skipped {bad_lines.with_noun("line", "lines")}, starting with {first_problem}"
+    )
+  }
+}
+
+fn Loader.skip(edit self, warning: Str) {
+  @warnings.push(warning)
+  @has_skipped_input = true
+}
+
+fn Loader.add(edit self, folder: Path, report: Report) {
+  if not @tables.has(report.release) {
+    symbols = @read_table(folder, report.release)
+    @tables[report.release] = symbols
+  }
+
+  @groups.add(Signature.of(report, @tables[report.release], @framework), report)
+}
+
+fn Loader.read_table(edit self, folder: Path, release: Str) -> Table {
+  claim if succeeds { result.release == release }
+
+  // Anyone can send a report, so only a listed release gets to name a file.
+  if @releases.get(release) is none { return Table.empty(release) }
+  text = read_optional("{folder}/symbols/{release}.csv") else {
+    @warnings.push("symbols/{release}.csv is missing, so that release's traces are untranslated")
+    return Table.empty(release)
+  }
+
+  Table.parse(release, text) catch e { fail BadInput { message: "symbols/{release}.csv: {e}" } }
+}
+
+const unlisted_names_shown = 5
+
+fn Loader.unlisted_warning(self) -> List<Text> {
+  names = @tables.keys().filter(name => @releases.get(name) is none).sorted()
+  if names.is_empty() { return [] }
+  var shown = names.first_items(unlisted_names_shown).join(", ")
+  if names.size > unlisted_names_shown {
+    shown.add(" and {names.size - unlisted_names_shown} more")
+  }
+
+  ["releases.csv doesn't list {shown}, whose traces are untranslated"]
+}
