@@ -52,7 +52,15 @@ spec fn History.reports_that_day(self) -> Int {
   @groups.by_signature.entry_list().sum(each => each.value.reports_on(@day))
 }
 
-pub fn History.entries(self) -> List<Entry> {
+pub fn History.find(self, id: Str) -> Entry? {
+  for signature, group in @groups.by_signature {
+    if signature.id() == id { return @entry(signature, group) }
+  }
+
+  none
+}
+
+fn History.entries(self) -> List<Entry> {
   claim result.sum(entry => entry.reports) == @reports_that_day()
 
   @groups.by_signature.map((signature, group) => @entry(signature, group))

@@ -2,30 +2,49 @@ import cli
 import io
 import system
 import time { Date }
+import ./daily { History }
 import ./folder { BadInput }
 import ./text_output
 
 // Groups a web console's error reports by stack trace, and ranks them by users affected.
+data Options {
+  day: Date?,  // the day, in UTC (default: the last one in sessions.csv)
+  command: Command,
+}
+
 type Command =
   | report(folder: cli.File, ReportOptions)  // print a day's ranking
+  | show(folder: cli.File, group: Text)      // print one group, with its trace
 
 data ReportOptions {
-  day: Date?,  // the day, in UTC (default: the last one in sessions.csv)
   top: Size?,  // list only the first N groups
 }
 
-Command is cli.Cli
-ReportOptions is cli.Cli { day as "--day YYYY-MM-DD", top as "--top N" }
+Options is cli.Cli { day as "--day YYYY-MM-DD", command as "COMMAND" }
+ReportOptions is cli.Cli { top as "--top N" }
 
 const exit_skipped_input: u8 = 1
 const exit_bad_input: u8 = 2
 const exit_lost_output: u8 = 3
 
-fn run(command: Command) -> u8 {
-  :report(input, options) = command
-  loaded = folder.load(input.path(), options.day)
+fn answer(options: Options, history: History) -> Text {
+  match options.command {
+    :report(_, report) => text_output.daily_report(history.daily(), report.top)
+    :show(_, id) => {
+      entry = history.find(id)
+        else fail BadInput { message: "there's no group {id} up to {history.day}" }
+      text_output.group_details(entry, history.day)
+    }
+  }
+}
+
+fn run(options: Options) -> u8 {
+  loaded = match options.command {
+    :report(input, _) | :show(input, _) => folder.load(input.path(), options.day)
+  }
+
   for warning in loaded.warnings { print_message("warning: {warning}") }
-  output = text_output.daily_report(loaded.history.daily(), options.top)
+  output = answer(options, loaded.history)
   io.with_stdout(print => print(output)) catch e {
     return complain(exit_lost_output, "the output is incomplete: {e}")
   }
@@ -44,8 +63,8 @@ fn complain(exit_code: u8, message: Str) -> u8 {
 }
 
 fn main() -> u8 {
-  command = cli.read<Command>("error-groups") catch e { return cli.report(e) }
-  run(command) catch failure {
+  options = cli.read<Options>("error-groups") catch e { return cli.report(e) }
+  run(options) catch failure {
     match failure {
       BadInput(bad) => complain(exit_bad_input, bad.message)
       io.Error(e) => complain(exit_bad_input, e.unquoted())

@@ -55,6 +55,39 @@ test "the daily report" with scenarios {
   })
 }
 
+test "show prints one group, and takes a fix into account" with scenarios {
+  expected = """
+    Group       794787809cd33892
+    Where       save (a.ts)
+    Message     Oops
+    Status      returning on 2027-01-05
+    That day    2 users, 3 reports
+    Per 1k      1.00 (usual: 1.00)
+    First seen  2027-01-04T12:00:00.000Z
+    First in    r1
+    Fixed in    r2
+    Trace       save (a.ts)
+
+    """
+  with_folder(two_bugs(), () => {
+    write_file("in/fixes.csv", "group,release\n794787809cd33892,r2")
+    expect run_command("show in 794787809cd33892") == CommandResult { stdout: expected }
+    expect run_command("show in 79") == refusal("there's no group 79 up to 2027-01-05")
+  })
+}
+
+test "a report can't send control codes to the terminal, or add a line" with scenarios {
+  hostile = `{"time":"2027-01-05T00:00:00Z","release":"\u001b[31m\nx","message":"\u001b[H\nx"}`
+  with_folder([hostile], () => {
+    report = run_command("report in")
+    show = run_command("show in {report.stdout.lines()[4].first_bytes(16)}")
+    expect report.exit_code == 0 and show.exit_code == 0
+    for text in [report.stdout, report.stderr, show.stdout] {
+      expect not text.contains("\u{1b}") and not text.contains("\nx")
+    }
+  })
+}
+
 test "damaged reports are named, and the rest are counted" with scenarios {
   with_folder(
     [line(5, "ann", "r1", 5), "", `{"release":"r1"}`, "[", line(5, "bob", "r1", 5)],

@@ -90,3 +90,10 @@ pub fn Signature.summary(self) -> Text {
     :no_stack(message) => "no stack: {message}"
   }
 }
+
+pub fn Signature.trace(self) -> List<Text> {
+  match self {
+    :calls(frames) | :stack_overflow(frames) => frames.map(frame => frame.describe())
+    :no_stack(_) => []
+  }
+}

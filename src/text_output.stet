@@ -1,4 +1,5 @@
 // Lays reports out for a terminal. Messages and URLs come from browsers, so none is printed raw.
+import time { Date }
 import unicode
 import ./daily { Daily, Entry }
 import ./trend { Rate }
@@ -20,6 +21,26 @@ pub fn daily_report(daily: Daily, top: Size?) -> Text {
   hidden = daily.ranking.size - shown.size
   if hidden > 0 { text.add("and {counted(hidden, "more group")}\n") }
   text
+}
+
+pub fn group_details(entry: Entry, day: Date) -> Text {
+  rates = "{rate_text(entry.trend.today)} (usual: {rate_text(entry.trend.before)})"
+  var rows: List<List<Text>> = [
+    ["Group", entry.id],
+    ["Where", entry.signature.summary()],
+    ["Message", entry.message],
+    ["Status", "{entry.status.name} on {day}"],
+    ["That day", "{counted(entry.users, "user")}, {counted(entry.reports, "report")}"],
+    ["Per 1k", rates],
+    ["First seen", "{entry.first_seen}"],
+    ["First in", entry.first_release],
+    ["Fixed in", entry.fixed_in else "-"],
+  ]
+  for at, frame in entry.signature.trace() {
+    rows.push([if at == 0 { "Trace" } else { "" }, frame])
+  }
+
+  unicode.format_table(rows, [])
 }
 
 fn totals(daily: Daily) -> Text {
