@@ -4,11 +4,13 @@ import system
 import time { Date }
 import ./daily { History }
 import ./folder { BadInput }
+import ./json_output
 import ./text_output
 
 // Groups a web console's error reports by stack trace, and ranks them by users affected.
 data Options {
   day: Date?,  // the day, in UTC (default: the last one in sessions.csv)
+  json: Bool,  // print JSON
   command: Command,
 }
 
@@ -29,10 +31,14 @@ const exit_lost_output: u8 = 3
 
 fn answer(options: Options, history: History) -> Text {
   match options.command {
-    :report(_, report) => text_output.daily_report(history.daily(), report.top)
+    :report(_, report) => {
+      if options.json { return json_output.daily_report(history.daily(), report.top) }
+      text_output.daily_report(history.daily(), report.top)
+    }
     :show(_, id) => {
       entry = history.find(id)
         else fail BadInput { message: "there's no group {id} up to {history.day}" }
+      if options.json { return json_output.group_details(entry) }
       text_output.group_details(entry, history.day)
     }
   }

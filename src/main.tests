@@ -76,6 +76,19 @@ test "show prints one group, and takes a fix into account" with scenarios {
   })
 }
 
+test "both commands can print JSON" with scenarios {
+  group = `{"id":"794787809cd33892","status":"fading","users":2,"reports":3,`
+    + `"users_per_1000_sessions":0.5,"usual_users_per_1000_sessions":2.5,`
+    + `"first_seen":"2027-01-04T12:00:00.000Z","first_release":"r1","fixed_in":null,`
+    + `"message":"Oops","trace":["save (a.ts)"]}`
+  daily = `{"day":"2027-01-05","users":2,"reports":4,"sessions":4000,"groups":[` + group + `]}`
+  with_folder(two_bugs(), () => {
+    write_file("in/sessions.csv", "date,sessions\n2027-01-04,400\n2027-01-05,4000")
+    expect run_command("show in 794787809cd33892 --json") == CommandResult { stdout: "{group}\n" }
+    expect run_command("report in --json --top 1") == CommandResult { stdout: "{daily}\n" }
+  })
+}
+
 test "a report can't send control codes to the terminal, or add a line" with scenarios {
   hostile = `{"time":"2027-01-05T00:00:00Z","release":"\u001b[31m\nx","message":"\u001b[H\nx"}`
   with_folder([hostile], () => {

@@ -1,0 +1,55 @@
+// Writes reports as JSON, for dashboards and alerts.
+import json { Json }
+import time { Date }
+import ./daily { Daily, Entry }
+import ./status { Status }
+
+data DailyJson { day: Date, users: Int, reports: Int, sessions: Int?, groups: List<GroupJson> }
+
+data GroupJson {
+  id: Text,
+  status: Status,
+  users: Int,
+  reports: Int,
+  users_per_1000_sessions: F64?,
+  usual_users_per_1000_sessions: F64?,
+  first_seen: Moment,
+  first_release: Text,
+  fixed_in: Text?,
+  message: Text,
+  trace: List<Text>,
+}
+
+DailyJson is Json { writes_null = true }
+GroupJson is Json { writes_null = true }
+
+pub fn daily_report(daily: Daily, top: Size?) -> Text {
+  groups = daily.ranking.first_items(top else daily.ranking.size).map(group_json)
+  document = DailyJson {
+    day: daily.day,
+    users: daily.users,
+    reports: daily.reports,
+    sessions: daily.sessions,
+    groups,
+  }
+
+  "{json.encode(document)}\n"
+}
+
+pub fn group_details(entry: Entry) -> Text { "{json.encode(group_json(entry))}\n" }
+
+fn group_json(entry: Entry) -> GroupJson {
+  GroupJson {
+    id: entry.id,
+    status: entry.status,
+    users: entry.users,
+    reports: entry.reports,
+    users_per_1000_sessions: entry.trend.today.map(rate => rate.per_thousand()),
+    usual_users_per_1000_sessions: entry.trend.before.map(rate => rate.per_thousand()),
+    first_seen: entry.first_seen,
+    first_release: entry.first_release,
+    fixed_in: entry.fixed_in,
+    message: entry.message,
+    trace: entry.signature.trace(),
+  }
+}
