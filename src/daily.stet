@@ -89,3 +89,23 @@ fn History.entry(self, signature: Signature, group: Group) -> Entry {
     fixed_in: fixes.max_by(fix => fix.released_at)?.name,
   }
 }
+
+// Lists the gaps in the input that could make a bad day look like a good one.
+pub fn History.warnings(self) -> List<Text> {
+  var warnings = List<Text>()
+  if @sessions.on(@day) is none {
+    warnings.push("sessions.csv has no sessions for {@day}, so there are no rates for it")
+  }
+
+  if @groups.by_signature.all((_, group) => group.reports_on(@day) == 0) {
+    warnings.push("there are no reports for {@day}")
+  }
+
+  ids = Set.of(@groups.by_signature.map((signature, _) => signature.id()))
+  unmatched = @fixes.group_ids().filter(id => not ids.has(id))
+  if not unmatched.is_empty() {
+    warnings.push("fixes.csv names groups that have no reports: {unmatched.join(", ")}")
+  }
+
+  warnings
+}

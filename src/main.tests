@@ -129,6 +129,20 @@ test "a release with no table never borrows another's" with scenarios {
   })
 }
 
+test "gaps that could hide bad news are pointed out" with scenarios {
+  with_folder([], () => {
+    write_file("in/fixes.csv", "group,release\n0123456789abcdef,r2")
+    outcome = run_command("report in --day 2027-01-09")
+    expect outcome.exit_code == 0
+    expect outcome.stdout.ends_with("0 reports in 0 groups, 0 users affected, no session total\n")
+    expect outcome.stderr.lines() == [
+      "error-groups: warning: sessions.csv has no sessions for 2027-01-09, so there are no rates for it",
+      "error-groups: warning: there are no reports for 2027-01-09",
+      "error-groups: warning: fixes.csv names groups that have no reports: 0123456789abcdef",
+    ]
+  })
+}
+
 table Mistake | file: Str         | text: Str                                   | message: Str {
   no_days     | "in/sessions.csv" | "date,sessions"                             | "sessions.csv has no days, so choose one with --day"
   repeat      | "in/sessions.csv" | "date,sessions\n2027-01-05,1\n2027-01-05,1" | `sessions.csv: "2027-01-05" is listed twice`
