@@ -1,5 +1,7 @@
 // These tests run the real main on a simulated machine.
+import json
 import server/scenarios { CommandResult, run_command, start_command, write_file }
+import ./model { Ranking, World }
 import ./samples { releases_file }
 
 const symbols_header = "script,start_line,start_column,end_line,end_column,function,source\n"
@@ -52,6 +54,15 @@ test "the daily report" with scenarios {
     expect run_command("report in") == CommandResult { stdout: expected }
     expect run_command("report in --top 1").stdout.ends_with("save (a.ts)\nand 1 more group\n")
     expect run_command("report in --day 2027-01-04").stdout.contains("794787809cd33892  new ")
+  })
+}
+
+test "the report matches a model that knows each error's true bug" (world: World) with scenarios {
+  scenarios.run(main, autostart: false, () => {
+    for name, text in world.files() { write_file("in/{name}", text) }
+    outcome = run_command("report in --json --day 2027-01-{world.today.zero_pad(2)}")
+    expect outcome.exit_code == 0
+    expect json.decode<Ranking>(outcome.stdout) == world.ranking()
   })
 }
 

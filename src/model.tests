@@ -1,0 +1,143 @@
+// A made-up console, in which each error's true bug is known. It writes the input files, and works
+// out the right report the slow way, with none of the program's code.
+import json { Json }
+
+// Each letter is a function, innermost first. Two of the bugs throw in the same one.
+pub table Bug | calls: Str | id: Str {
+  first       | "abd"      | "2187f04a9379c26b"
+  second      | "acd"      | "b631ff461a961c85"
+  third       | "cbd"      | "f620901c18e3d697"
+}
+
+pub type Day = Int where 1 <= it <= 10
+pub type ReleaseNumber = Int where 1 <= it <= 3
+pub type Few = Int where 0 <= it <= 3
+
+// One bug hitting several people, whose numbers run on from `first_user`. User 0 isn't signed in.
+pub data Burst {
+  bug: Bug,
+  day: Day,
+  release: ReleaseNumber,
+  first_user: Few,
+  spread: Few,
+  recursion: Few,
+  is_chrome: Bool,
+}
+
+pub data World {
+  bursts: List<Burst>,
+  fixes: List<(Bug, ReleaseNumber)>,
+  traffic: [Few; 10],
+  today: Day,
+}
+
+pub data Line { id: Text, status: Text, users: Int, reports: Int, first_release: Text }
+pub data Ranking { groups: List<Line> }
+
+Ranking is Json
+
+// F is the framework's. Each release puts the functions in a different order.
+const functions = "abcdF"
+
+fn start_column(function: u8, release: Int) -> Int {
+  index = functions.bytes.find(function) else panic("it's one of the functions")
+  (index + release) % functions.size * 10 + 1
+}
+
+fn Burst.users(self) -> List<Int> { List.filled_by(@spread * 5 + 1, at => @first_user + at) }
+
+fn Burst.stack(self) -> Text {
+  calls = @bug.calls
+  disguised = "{calls[..2]}{"F{calls[1..2]}".repeat(@recursion)}{calls[2..]}F"
+  frames = disguised.bytes.map(function => {
+    place = "https://c.example/app.js:1:{start_column(function, @release) + @first_user * 3}"
+    if @is_chrome { "    at t ({place})" } else { "t@{place}" }
+  })
+
+  frames.join("\n")
+}
+
+// The releases' names sort the other way from their ages.
+fn release_name(release: Int) -> Text { "r{9 - release}" }
+
+fn date(day: Int) -> Text { "2027-01-{day.zero_pad(2)}" }
+
+pub fn World.files(self) -> Map<Text, Text> {
+  var files = Map<Text, Text>()
+  files["releases.csv"] = "release,released_at\n"
+  for release in 1..=3 {
+    files["releases.csv"].add("{release_name(release)},2026-12-0{release}T00:00:00Z\n")
+    var rows = "script,start_line,start_column,end_line,end_column,function,source\n"
+    for function in functions.bytes {
+      start = start_column(function, release)
+      source = if function == 'F' { "node_modules/ui.js" } else { "a.ts" }
+      rows.add("app.js,1,{start},1,{start + 9},{Char(function)},{source}\n")
+    }
+
+    files["symbols/{release_name(release)}.csv"] = rows
+  }
+
+  files["sessions.csv"] = "date,sessions\n"
+  for day in 1..=10 { files["sessions.csv"].add("{date(day)},{@sessions(day)}\n") }
+  files["fixes.csv"] = "group,release\n"
+  for (bug, release) in @fixes { files["fixes.csv"].add("{bug.id},{release_name(release)}\n") }
+  files["reports/all.jsonl"] = @bursts.flat_map(burst => burst.lines()).join("\n")
+  files
+}
+
+fn Burst.lines(self) -> List<Text> {
+  @users().map(user => {
+    name: Text? = if user == 0 { none } else { "u{user}" }
+    json.object()
+      .put("time", "{date(@day)}T12:00:00Z")
+      .put("release", release_name(@release))
+      .put("user", name)
+      .put("stack", @stack())
+      .finish()
+  })
+}
+
+fn World.sessions(self, day: Int) -> Int { @traffic[day - 1] * 100 }
+
+fn people(bursts: [Burst], day: Int) -> Int {
+  everyone = bursts.filter(burst => burst.day == day).flat_map(burst => burst.users())
+  Set.of(everyone).count(user => user != 0)
+}
+
+pub fn World.ranking(self) -> Ranking {
+  lines = Bug.all.filter_map(bug => @line(bug))
+  Ranking { groups: lines.sorted_by(line => (-line.users, -line.reports, line.id[..])) }
+}
+
+fn World.line(self, bug: Bug) -> Line? {
+  seen = @bursts.filter(burst => burst.bug == bug and burst.day <= @today)
+  first_day = try seen.map(burst => burst.day).min()
+  todays = seen.filter(burst => burst.day == @today)
+  last_fix = @fixes.filter(fix => fix.0 == bug).map(fix => fix.1).max()
+
+  var status = "ongoing"
+  if @is_fading(seen, first_day) { status = "fading" }
+  if first_day == @today { status = "new" }
+  if last_fix is some(fix) and todays.any(burst => burst.release >= fix) { status = "returning" }
+  if todays.is_empty() and status != "fading" { return none }
+  Line {
+    id: bug.id,
+    status,
+    users: people(seen, @today),
+    reports: todays.sum(burst => burst.users().size),
+    first_release: release_name(try seen.map(burst => burst.release).min()),
+  }
+}
+
+fn World.is_fading(self, seen: [Burst], first_day: Int) -> Bool {
+  var users = 0, sessions = 0
+  for day in 1..@today {
+    if day < first_day or day < @today - 7 or @sessions(day) == 0 { continue }
+    users += people(seen, day)
+    sessions += @sessions(day)
+  }
+
+  if sessions == 0 { return false }
+  expected = users * @sessions(@today) / sessions
+  expected >= 3 and people(seen, @today) * 2 <= expected
+}
