@@ -8,7 +8,13 @@ pub type ReleaseName = Text where not it.is_blank(), "can't be blank"
 
 Report is Json
 
-pub fn Report.parse(line: [u8]) -> Report { json.decode<Report>(line) }
+pub fn Report.parse(line: [u8]) -> Report {
+  var report = json.decode<Report>(line)
+
+  // Otherwise, everyone who isn't signed in would count as one more person.
+  if report.user == "" { report.user = none }
+  report
+}
 
 pub fn Report.day(self) -> time.Date { time.date(@time) }
 
@@ -23,4 +29,8 @@ test "a report needs a time and a release" {
     path: "release",
     ..,
   }
+}
+
+test "an empty user is no user" {
+  expect Report.parse(`{"time":"2027-01-05T00:00:00Z","release":"r1","user":""}`).user is none
 }
