@@ -16,6 +16,31 @@
 2. A person counts once in a group, however often the error hits them.
 3. A position is translated only with the table of the release that sent it.
 4. An error from a release older than a fix never marks that bug as returning.
-5. One bug is one group, whatever the browser, release, framework frames or depth of recursion.
+5. Reports of the same calls are one group, whatever the browser, release, framework frames or depth of
+   recursion.
 6. No group is ranked above one that affected more people.
 7. A quiet day for the whole console doesn't make a bug look as if it's fading.
+
+## Other rules
+- The message and the error's type don't affect the group, since browsers word them differently. Nor
+  does the position inside a function.
+- Frames of built-in functions, `eval` and browser extensions are dropped.
+- A trace that's all framework frames keeps them.
+- A report with no frames is grouped by its message, ignoring each word that has a digit.
+- Collapsing recursion drops everything between a function's first and last frames.
+- A stack overflow, known by its message, is grouped by the set of functions in its cycle.
+- A position that its release's table doesn't cover stays untranslated, and only matches the same
+  position in the same release.
+- Reports from a release with no table, or one that isn't in releases.csv, are grouped untranslated,
+  with a warning. An unlisted release never marks a bug as returning, and is named as the first
+  release only if the group has no listed one.
+- A report with a missing or empty user counts as a report, but not as a person.
+- Reports after the chosen day are ignored. Fixes aren't, even if they were released later.
+- Groups that affected equally many people are ranked by reports, and then by id.
+- The usual rate leaves out days before the group's first report, and days with no sessions. On a day
+  with no sessions, nothing is fading.
+- A group's message is that of its earliest report.
+- A group's id depends only on what it's grouped by, and mustn't change between versions.
+- These stop the run: two releases with one name or time, a slash in a release's name, a day listed
+  twice, a fix in an unlisted release, and rows of a table that cross or have the same span.
+- In reports/, hidden files are ignored, and anything else that isn't .jsonl is skipped with exit code 1.
