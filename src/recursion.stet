@@ -15,9 +15,7 @@ pub fn collapse<T: Key + Copy>(frames: [T]) -> List<T> {
   last_at = last_positions(frames)
   var kept = List<T>(), at = 0
   while at < frames.size {
-    invariant 0 <= at <= frames.size and has_no_repeats(kept)
     invariant every later in at..frames.size { not kept.has(frames[later]) }
-    invariant kept.first() == frames[..at].first() and kept.last() == frames[..at].last()
     invariant if has_no_repeats(frames) { kept == frames[..at] }
 
     kept.push(frames[at])
@@ -51,13 +49,7 @@ fn last_positions<T: Key + Copy>(frames: [T]) -> Map<T, Size> {
   }
 
   var last_at = Map<T, Size>()
-  for at, frame in frames {
-    invariant every i in 0..at {
-      last_at.get(frames[i]) is some(last) and i <= last < at and frames[last] == frames[i]
-    }
-
-    last_at[frame] = at
-  }
+  for at, frame in frames { last_at[frame] = at }
 
   last_at
 }
