@@ -25,9 +25,30 @@ fn with_folder(reports: [Text], scene: fn()) {
 }
 
 fn line(day: Int, user: Str, release: Str, column: Int) -> Text {
-  who = "\"user\":\"{user}\",\"release\":\"{release}\""
-  "\{\"time\":\"2027-01-0{day}T12:00:00Z\",{who},\"message\":\"Oops\",\"stack\":\"t@a.js:1:{column}\"}"
+  line_with_stack(day, user, release, ["a.js:1:{column}"])
 }
+
+fn line_with_stack(day: Int, user: Str, release: Str, places: [Str]) -> Text {
+  json.object()
+    .put("time", "2027-01-0{day}T12:00:00Z")
+    .put("user", user)
+    .put("release", release)
+    .put("message", "Oops")
+    .put("stack", places.map(place => "t@{place}").join("\n"))
+    .finish()
+}
+
+// Runs the report, and gives each group's trace on one line, in the ranking's order.
+fn ranked_traces() -> List<Text> {
+  outcome = run_command("report in --json")
+  expect outcome.exit_code == 0
+  json.decode<Traces>(outcome.stdout).groups.map(group => group.trace.join(", "))
+}
+
+data Traces { groups: List<Trace> }
+data Trace { trace: List<Text> }
+
+Traces is json.Json
 
 fn two_bugs() -> List<Text> {
   [
@@ -137,6 +158,40 @@ test "a release with no table never borrows another's" with scenarios {
       "error-groups: warning: symbols/r3.csv is missing, so that release's traces are untranslated",
       "error-groups: warning: releases.csv doesn't list ../symbols/r1, whose traces are untranslated",
     ]
+  })
+}
+
+test "framework.txt takes the place of the default pattern" with scenarios {
+  rows = "a.js,1,1,1,9,save,a.ts\na.js,2,1,2,9,grid,vendor/b.ts\na.js,3,1,3,9,run,node_modules/c.js"
+  with_folder([line_with_stack(5, "ann", "r1", ["a.js:1:5", "a.js:2:5", "a.js:3:5"])], () => {
+    write_file("in/symbols/r1.csv", "{symbols_header}{rows}")
+    expect ranked_traces() == ["save (a.ts), grid (vendor/b.ts)"]
+    write_file("in/framework.txt", "vendor/*")
+    expect ranked_traces() == ["save (a.ts), run (node_modules/c.js)"]
+    write_file("in/framework.txt", "")
+    expect ranked_traces() == ["save (a.ts), grid (vendor/b.ts), run (node_modules/c.js)"]
+  })
+}
+
+test "a script with no table splits a bug by release, until a pattern matches its URL"
+    with scenarios {
+  widget = "https://other.example/widget.js?v=2:1:7"
+  reports = [
+    line_with_stack(5, "ann", "r1", ["a.js:1:5", widget]),
+    line_with_stack(5, "bob", "r2", ["a.js:1:15", widget]),
+  ]
+  with_folder(reports, () => {
+    split = "save (a.ts), https://other.example/widget.js:1:7"
+    expect ranked_traces() == [split, split]
+    write_file("in/framework.txt", "https://other.example/*.js")
+    expect ranked_traces() == ["save (a.ts)"]
+  })
+}
+
+test "a pattern isn't matched with the URL of a translated frame" with scenarios {
+  with_folder([line_with_stack(5, "ann", "r1", ["a.js:1:5", "a.js:9:9", "b.js:1:1"])], () => {
+    write_file("in/framework.txt", "a.js")
+    expect ranked_traces() == ["save (a.ts), b.js:1:1"]
   })
 }
 
