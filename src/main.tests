@@ -108,6 +108,17 @@ test "show prints one group, and takes a fix into account" with scenarios {
   })
 }
 
+test "FIXED IN is the newest fix, whichever row it's in" with scenarios {
+  rows = each(["r1", "r2", "r3"], ["r3", "r2", "r1"], ["r1", "r3", "r2"])
+    .map(release => "794787809cd33892,{release}")
+  with_folder(two_bugs(), () => {
+    write_file("in/fixes.csv", "group,release\n{rows.join("\n")}")
+    expect run_command("report in").stdout.lines()[4]
+      == "794787809cd33892  ongoing      2        3    1.00   1.00  r1        r3        save (a.ts)"
+    expect run_command("show in 794787809cd33892").stdout.lines().has("Fixed in    r3")
+  })
+}
+
 test "both commands can print JSON" with scenarios {
   group = `{"id":"794787809cd33892","status":"fading","users":2,"reports":3,`
     + `"users_per_1000_sessions":0.5,"usual_users_per_1000_sessions":2.5,`

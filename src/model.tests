@@ -31,8 +31,16 @@ pub data World {
   today: Day,
 }
 
-pub data Line { id: Text, status: Text, users: Int, reports: Int, first_release: Text }
-pub data Ranking { groups: List<Line> }
+pub data Line {
+  id: Text,
+  status: Text,
+  users: Int,
+  reports: Int,
+  first_release: Text,
+  fixed_in: Text?,
+}
+
+pub data Ranking { users: Int, reports: Int, groups: List<Line> }
 
 Ranking is Json
 
@@ -106,7 +114,11 @@ fn people(bursts: [Burst], day: Int) -> Int {
 
 pub fn World.ranking(self) -> Ranking {
   lines = Bug.all.filter_map(bug => @line(bug))
-  Ranking { groups: lines.sorted_by(line => (-line.users, -line.reports, line.id[..])) }
+  Ranking {
+    users: people(@bursts, @today),
+    reports: @bursts.filter(burst => burst.day == @today).sum(burst => burst.users().size),
+    groups: lines.sorted_by(line => (-line.users, -line.reports, line.id[..])),
+  }
 }
 
 fn World.line(self, bug: Bug) -> Line? {
@@ -126,6 +138,7 @@ fn World.line(self, bug: Bug) -> Line? {
     users: people(seen, @today),
     reports: todays.sum(burst => burst.users().size),
     first_release: release_name(try seen.map(burst => burst.release).min()),
+    fixed_in: last_fix.map(fix => release_name(fix)),
   }
 }
 
