@@ -60,6 +60,26 @@ test "a stack overflow has one signature, wherever the stack ran out or was cut"
   expect sign(r1, columns, message) == :stack_overflow(own_frames("abc"))
 }
 
+test "only a browser's own words make an error a stack overflow" {
+  r1 = table_of("r1", "abcd")
+  message = each(
+    "Error: recursion limit reached in the policy editor",
+    "Error: too much data",
+    "RangeError: Maximum upload size exceeded",
+    "Error: no call stack",
+    "RangeError: Invalid array length",
+    "",
+  )
+
+  // These two bugs share a cycle, and throw in different functions.
+  expect sign(r1, [10, 30, 30, 40], message) == :calls(own_frames("acd"))
+  expect sign(r1, [20, 30, 30, 40], message) == :calls(own_frames("bcd"))
+}
+
+test "a stack overflow with no cycle in sight is grouped by its calls" {
+  expect sign(table_of("r1", "ab"), [20, 10], "too much recursion") == :calls(own_frames("ba"))
+}
+
 test "with no stack, the message is compared without its ids" {
   expect sign(Table.empty("r1"), [], "No disk  vol-0a1f after 30s")
     == :no_stack("No disk # after #")
