@@ -32,10 +32,11 @@ fn chrome_location(line: Str) -> Str? {
 // Finds the location in "name@LOCATION". Safari writes the same, or the location by itself.
 fn firefox_location(line: Str) -> Str? {
   frame = line.trim()
-  (name, location) = frame.cut('@')
+  scheme_end = frame.find_bytes("://") else return frame.cut('@').1
 
-  // A URL can have an @ of its own.
-  if name.contains("://") { frame } else { location }
+  // A name and a URL can each have an @ of their own, but a URL's scheme can't.
+  at = frame[..scheme_end].find_last('@') else return frame
+  frame[at + 1..]
 }
 
 // Reads "URL:LINE:COLUMN".

@@ -30,6 +30,13 @@ test "a URL loses its query and fragment, and keeps the rest" {
   expect places([line]) == ["{url} 3 4"]
 }
 
+test "an @ in a function's name isn't taken for the start of its URL" {
+  name = each("./node_modules/@ui/grid.js", `["./src/@ui/a.js"]/<`, "@@iterator")
+  url = each("https://c.example/a.js", "https://c.example/@ui/a.js")
+  line = each("    at {name} ({url}:3:4)", "{name}@{url}:3:4")
+  expect places([line]) == ["{url} 3 4"]
+}
+
 test "a message that looks like a frame isn't one" {
   expect places(["Error: no mail for ann@host:10:30", "    at f (a.js:1:2)"]) == ["a.js 1 2"]
 }
