@@ -13,9 +13,11 @@ pub data Location { script: Str, position: Position }
 pub fn parse(stack: Str) -> List<Location> {
   lines = stack.lines()
 
-  // Chrome puts the message above the frames, where it could pass for a frame of another browser.
+  // Chrome puts the message above the frames, where it could pass for a frame of another browser,
+  // or for one of its own that isn't indented.
   is_chrome = lines.any(is_chrome_frame)
-  lines.filter_map(line => {
+  start = lines.find_where(line => line.starts_with(" ") and is_chrome_frame(line)) else 0
+  lines[start..].filter_map(line => {
     parse_location(try if is_chrome { chrome_location(line) } else { firefox_location(line) })
   })
 }

@@ -39,6 +39,11 @@ test "an @ in a function's name isn't taken for the start of its URL" {
 
 test "a message that looks like a frame isn't one" {
   expect places(["Error: no mail for ann@host:10:30", "    at f (a.js:1:2)"]) == ["a.js 1 2"]
+  expect places(["Error: the job failed", "at 10:30:00", "    at f (a.js:1:2)"]) == ["a.js 1 2"]
+}
+
+test "Chrome's frames are still read if they've all lost their indentation" {
+  expect places(["Error", "at f (a.js:1:2)", "at a.js:3:4"]) == ["a.js 1 2", "a.js 3 4"]
 }
 
 test "extensions, evaluated code and broken lines have no location" {
