@@ -12,17 +12,76 @@ pub fn collapse<T: Key + Copy>(frames: [T]) -> List<T> {
   // A trace with no recursion loses nothing, so two such traces are never merged.
   claim if has_no_repeats(frames) { result == frames }
 
+  // What's kept comes from the stack, in the order of each function's last frame.
+  claim every frame in result { frames.has(frame) }
+  claim every j in 0..result.size {
+    every i in 0..j {
+      last_index(frames, result[i]) < last_index(frames, result[j])
+    }
+  }
+
+  // No call is made up: the next function in the trace called this one in the stack.
+  claim every i in 1..result.size {
+    frames.get(last_index(frames, result[i - 1]) + 1) == result[i]
+  }
+
+  // The lemmas below compare two stacks through this.
+  claim result == collapsed(frames)
+
   last_at = last_positions(frames)
   var kept = List<T>(), at = 0
   while at < frames.size {
     invariant every later in at..frames.size { not kept.has(frames[later]) }
     invariant if has_no_repeats(frames) { kept == frames[..at] }
+    invariant kept + collapsed(frames[at..]) == collapsed(frames)
+    invariant every frame in kept { 0 <= last_index(frames, frame) < at }
+    invariant if kept.last() is some(frame) { last_index(frames, frame) == at - 1 }
 
+    prove last_at[frames[at]] == last_index(frames, frames[at])
+    prove at + last_index(frames[at..], frames[at]) == last_index(frames, frames[at])
     kept.push(frames[at])
     at = last_at[frames[at]] + 1
   }
 
   kept
+}
+
+// Going round a cycle of calls more times gives the same trace, wherever the cycle is in the stack.
+pub proof fn depth_is_ignored<T: Key + Copy>(
+  shallow: [T],
+  deep: [T],
+  inner: [T],
+  cycle: [T],
+  outer: [T],
+  more_times: Size,
+) {
+  require shallow == inner + cycle + outer
+  require deep == inner + repeated(cycle, more_times) + cycle + outer
+
+  claim collapse(deep) == collapse(shallow)
+
+  if cycle.size > 0 and more_times > 0 {
+    detour_is_dropped(inner, repeated(cycle, more_times), cycle + outer)
+  }
+}
+
+// So does a recursion that takes any route from a function back to itself, as walking a tree does,
+// unless that route also passes through one of the calls that follow the recursion.
+pub proof fn route_is_ignored<T: Key + Copy>(
+  shallow: [T],
+  deep: [T],
+  inner: [T],
+  function: T,
+  route: [T],
+  outer: [T],
+) {
+  require shallow == inner + [function] + outer
+  require deep == inner + [function] + route + [function] + outer
+  require every frame in route { frame == function or not inner.has(frame) }
+
+  claim collapse(deep) == collapse(shallow)
+
+  detour_is_dropped(inner, [function] + route, [function] + outer)
 }
 
 // Finds the frames of the outermost recursion, if there is one.
@@ -43,6 +102,58 @@ spec fn has_no_repeats<T: Exact + Equal>(frames: [T]) -> Bool {
   }
 }
 
+spec fn collapsed<T: Exact + Equal>(frames: [T]) -> [T] {
+  first = frames.first() else return []
+  [first] + collapsed(frames[last_index(frames, first) + 1..])
+}
+
+// This is -1 if the frame isn't there.
+spec fn last_index<T: Exact + Equal>(frames: [T], frame: T) -> Int {
+  claim -1 <= result < frames.size
+  claim result == -1 or frames[result] == frame
+  claim every later in result + 1..frames.size { frames[later] != frame }
+
+  last = frames.last() else return -1
+  if last == frame { frames.size - 1 } else { last_index(frames[..frames.size - 1], frame) }
+}
+
+spec fn repeated<T: Exact + Equal>(cycle: [T], times: Int) -> [T] {
+  claim every frame in result { cycle.has(frame) }
+  claim if times > 0 { result.first() == cycle.first() }
+
+  if times <= 0 { [] } else { cycle + repeated(cycle, times - 1) }
+}
+
+// Each jump in `collapsed` lands on the same frame with the detour as without it.
+proof fn detour_is_dropped<T: Exact + Equal>(inner: [T], detour: [T], outer: [T]) {
+  require detour.size > 0 and detour.first() == outer.first()
+  require every frame in inner { outer.has(frame) or not detour.has(frame) }
+  decreases inner.size
+
+  claim collapsed(inner + detour + outer) == collapsed(inner + outer)
+
+  deep = inner + detour + outer
+  shallow = inner + outer
+  first = shallow[0]
+  prove deep[0] == first
+  last_index_of_join(inner + detour, outer, first)
+  last_index_of_join(inner, outer, first)
+  last_index_of_join(inner, detour, first)
+  if outer.has(first) {
+    prove deep[last_index(deep, first) + 1..] == shallow[last_index(shallow, first) + 1..]
+  } else {
+    rest = inner[last_index(inner, first) + 1..]
+    prove deep[last_index(deep, first) + 1..] == rest + detour + outer
+    prove shallow[last_index(shallow, first) + 1..] == rest + outer
+    detour_is_dropped(rest, detour, outer)
+  }
+}
+
+proof fn last_index_of_join<T: Exact + Equal>(left: [T], right: [T], frame: T) {
+  claim last_index(left + right, frame)
+    == if right.has(frame) { left.size + last_index(right, frame) } else { last_index(left, frame) }
+}
+
 fn last_positions<T: Key + Copy>(frames: [T]) -> Map<T, Size> {
   claim every i, frame in frames {
     result.get(frame) is some(last) and i <= last < frames.size and frames[last] == frame
@@ -61,6 +172,11 @@ test "direct and mutual recursion collapse alike, at any depth" {
 
 test "separate recursions are each collapsed, and the calls between them stay" {
   expect collapse("aaabcdcdce".bytes) == "abce".bytes
+}
+
+test "a recursion that passes through the function that threw can leave a part of its route" {
+  expect collapse("lwlwm".bytes) == "lwm".bytes
+  expect collapse("lwlowm".bytes) == "lowm".bytes
 }
 
 test "the outermost cycle leaves out what called it and what it called" {
