@@ -1,8 +1,9 @@
 // Works out all that a day's report says.
 import time { Date }
 import ./fixes { Fixes }
-import ./groups { Group, Groups }
-import ./releases { Releases }
+import ./groups { Group, Groups, was_sent }
+import ./releases { Release, Releases }
+import ./reports { Report }
 import ./sessions { Sessions }
 import ./signature { Signature }
 import ./status { Status }
@@ -36,6 +37,26 @@ pub fn History.daily(self) -> Daily {
   // The ranking accounts for all of the day's reports.
   claim result.ranking.sum(entry => entry.reports) == @reports_that_day()
 
+  // Each line is about its own group, and has the id that people record its fixes by.
+  claim every entry in result.ranking { @describes(entry) }
+  claim every entry in result.ranking { entry.id == entry.signature.id() }
+
+  // Errors from releases older than a fix never mark the bug as having returned.
+  claim every entry in result.ranking {
+    every fix in @fixes.of(entry.id) {
+      if @only_came_from_before(fix, entry.signature) { entry.status is not :returning }
+    }
+  }
+
+  // No group is listed twice, and none with a report that day is left out.
+  claim every j in 0..result.ranking.size {
+    every i in 0..j { result.ranking[i].signature != result.ranking[j].signature }
+  }
+
+  claim every signature, group in @groups.by_signature {
+    if group.reports_on(@day) > 0 { result.ranking.any(entry => entry.signature == signature) }
+  }
+
   var ranking = @entries()
   ranking.retain(entry => entry.reports > 0 or entry.status is :fading)
   ranking.sort_by(entry => (-entry.users, -entry.reports, entry.id[..]))
@@ -52,7 +73,50 @@ spec fn History.reports_that_day(self) -> Int {
   @groups.by_signature.entry_list().sum(each => each.value.reports_on(@day))
 }
 
+// Whether an entry says what the reports in its own group show.
+spec fn History.describes(self, entry: Entry) -> Bool {
+  @groups.by_signature.get(entry.signature) is some(group)
+    and @marks_returns(entry, group.added)
+    and @names_newest_fix(entry)
+}
+
+// A bug is returning just when it was fixed, and one of that day's errors came from a listed
+// release that's older than none of its fixes.
+spec fn History.marks_returns(self, entry: Entry, reports: [Report]) -> Bool {
+  fixes = @fixes.of(entry.id)
+  (entry.status is :returning)
+    == (not fixes.is_empty() and any report in reports {
+      report.day() == @day
+        and @releases.get(report.release) is some(release)
+        and not fixes.any(fix => release.released_at < fix.released_at)
+    })
+}
+
+spec fn History.only_came_from_before(self, fix: Release, signature: Signature) -> Bool {
+  every report in @groups.reports_of(signature) {
+    if report.day() == @day and @releases.get(report.release) is some(release) {
+      release.released_at < fix.released_at
+    }
+  }
+}
+
+spec fn History.names_newest_fix(self, entry: Entry) -> Bool {
+  fixes = @fixes.of(entry.id)
+  name = entry.fixed_in else return fixes.is_empty()
+  any newest in fixes {
+    newest.name == name and fixes.all(fix => fix.released_at <= newest.released_at)
+  }
+}
+
 pub fn History.find(self, id: Str) -> Entry? {
+  claim if result is some(entry) {
+    @describes(entry) and entry.id == id and entry.signature.id() == id
+  }
+
+  claim if result is none {
+    every signature, _ in @groups.by_signature { signature.id() != id }
+  }
+
   for signature, group in @groups.by_signature {
     if signature.id() == id { return @entry(signature, group) }
   }
@@ -62,16 +126,31 @@ pub fn History.find(self, id: Str) -> Entry? {
 
 fn History.entries(self) -> List<Entry> {
   claim result.sum(entry => entry.reports) == @reports_that_day()
+  claim every entry in result { @describes(entry) }
+  claim every entry in result { entry.id == entry.signature.id() }
+  claim result.map(entry => entry.signature) == @groups.by_signature.keys()
 
   @groups.by_signature.map((signature, group) => @entry(signature, group))
 }
 
 fn History.entry(self, signature: Signature, group: Group) -> Entry {
+  claim result.signature == signature and result.id == signature.id()
+  claim @marks_returns(result, group.added)
+  claim @names_newest_fix(result)
+
   id = signature.id()
   fixes = @fixes.of(id)
   release_names = group.releases()
   releases = @releases.oldest_first(release_names)
   trend = Trend.of(group, @day, @sessions)
+
+  prove every report in group.added {
+    if @releases.get(report.release) is some(release) {
+      releases.has(release) and was_sent(release.name, report.day(), group.added)
+    }
+  } by {
+    prove release_names.has(report.release)
+  }
 
   // A release that isn't listed has no age, so it's named only if there's no other.
   first_release =

@@ -1,5 +1,4 @@
 import ./fixes
-import ./reports { Report }
 import ./samples { january, report_on, three_releases }
 
 // Gives the report for January 5. Each message is a group.

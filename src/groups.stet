@@ -67,8 +67,17 @@ pub fn Group.came_from(self, release: Str, day: Date) -> Bool {
 }
 
 pub fn Group.releases(self) -> Set<Text> {
+  claim every release: Text {
+    result.has(release) == @added.any(report => report.release == release)
+  }
+
   var releases = Set<Text>()
   for _, activity in @days { releases.add_all(activity.releases) }
+  prove every release in releases {
+    any day, _ in @days { @came_from(release, day) }
+  }
+
+  prove every report in @added { @came_from(report.release, report.day()) }
   releases
 }
 
@@ -91,7 +100,7 @@ pub fn Groups.add(edit self, signature: Signature, report: Report) {
   group.add(report)
 }
 
-spec fn Groups.reports_of(self, signature: Signature) -> [Report] {
+pub spec fn Groups.reports_of(self, signature: Signature) -> [Report] {
   if @by_signature.get(signature) is some(group) { group.added } else { [] }
 }
 

@@ -39,5 +39,12 @@ pub fn Releases.get(self, name: Str) -> Release? { @by_name.get(name) }
 
 // Leaves out the names that aren't listed.
 pub fn Releases.oldest_first(self, names: Set<Text>) -> List<Release> {
+  claim every release in result { names.has(release.name) and @get(release.name) == release }
+  claim every name in names {
+    if @get(name) is some(release) { result.has(release) }
+  }
+
+  claim every release in result { result[0].released_at <= release.released_at }
+
   names.filter_map(name => @get(name)).sorted_by(release => release.released_at)
 }
