@@ -1,7 +1,7 @@
 // Works out all that a day's report says.
 import time { Date }
 import ./fixes { Fixes }
-import ./groups { Group, Groups, was_sent }
+import ./groups { Group, Groups, is_earliest, people_hit, was_sent }
 import ./releases { Release, Releases }
 import ./reports { Report }
 import ./sessions { Sessions }
@@ -76,8 +76,31 @@ spec fn History.reports_that_day(self) -> Int {
 // Whether an entry says what the reports in its own group show.
 spec fn History.describes(self, entry: Entry) -> Bool {
   @groups.by_signature.get(entry.signature) is some(group)
+    and @counts(entry, group.added)
     and @marks_returns(entry, group.added)
+    and @marks_new(entry, group.added)
+    and @names_first_release(entry, group.added)
     and @names_newest_fix(entry)
+}
+
+spec fn History.counts(self, entry: Entry, reports: [Report]) -> Bool {
+  entry.users == people_hit(@day, reports)
+    and entry.reports == reports.count(report => report.day() == @day)
+}
+
+spec fn History.marks_new(self, entry: Entry, reports: [Report]) -> Bool {
+  is_earliest(entry.first_seen, entry.message, reports)
+    and (entry.status is :returning
+      or (entry.status is :new) == (time.date(entry.first_seen) == @day))
+}
+
+// The group came from that release, and from no listed one that's older.
+spec fn History.names_first_release(self, entry: Entry, reports: [Report]) -> Bool {
+  reports.any(report => report.release == entry.first_release) and every report in reports {
+    if @releases.get(report.release) is some(release) {
+      @releases.get(entry.first_release) is some(first) and first.released_at <= release.released_at
+    }
+  }
 }
 
 // A bug is returning just when it was fixed, and one of that day's errors came from a listed
@@ -134,8 +157,13 @@ fn History.entries(self) -> List<Entry> {
 }
 
 fn History.entry(self, signature: Signature, group: Group) -> Entry {
+  proved require not group.added.is_empty()
+
   claim result.signature == signature and result.id == signature.id()
+  claim @counts(result, group.added)
   claim @marks_returns(result, group.added)
+  claim @marks_new(result, group.added)
+  claim @names_first_release(result, group.added)
   claim @names_newest_fix(result)
 
   id = signature.id()

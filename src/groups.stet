@@ -20,6 +20,10 @@ pub type Group {
   claim every day: Date, release: Text {
     @came_from(release, day) == was_sent(release, day, @added)
   }
+  claim every day: Date { @users_on(day) == people_hit(day, @added) }
+
+  // Only `Groups.add` ever holds an empty group.
+  claim @added.is_empty() or is_earliest(@first_seen, @first_message, @added)
 
 spec fn Group.counts(self, user: Str, day: Date) -> Bool {
   @days.get(day) is some(activity) and activity.users.has(user)
@@ -29,11 +33,26 @@ spec fn was_hit(user: Str, day: Date, reports: [Report]) -> Bool {
   reports.any(report => report.day() == day and report.user == user)
 }
 
+// Counts each person at their first report of the day.
+pub spec fn people_hit(day: Date, reports: [Report]) -> Int {
+  report = reports.last() else return 0
+  earlier = reports[..reports.size - 1]
+  is_first = report.day() == day and report.user is some(user) and not was_hit(user, day, earlier)
+  people_hit(day, earlier) + if is_first { 1 } else { 0 }
+}
+
+pub spec fn is_earliest(seen: Moment, message: Str, reports: [Report]) -> Bool {
+  reports.any(report => report.time == seen and (report.message else "") == message)
+    and reports.all(report => seen <= report.time)
+}
+
 pub spec fn was_sent(release: Str, day: Date, reports: [Report]) -> Bool {
   reports.any(report => report.day() == day and report.release == release)
 }
 
 fn Group.add(edit self, report: Report) {
+  proved require not @added.is_empty() or is_earliest(@first_seen, @first_message, [report])
+
   claim @added == old @added + [report]
 
   // A person is counted the first time that they're hit on a day, and never again.
@@ -82,6 +101,7 @@ pub fn Group.releases(self) -> Set<Text> {
 }
 
 pub type Groups { pub readonly by_signature: Map<Signature, Group> = Map() }
+  claim every _, group in @by_signature { not group.added.is_empty() }
 
 pub fn Groups.new() -> Groups { Groups {} }
 
