@@ -7,7 +7,7 @@ import ./reports { Report }
 import ./sessions { Sessions }
 import ./signature { Signature }
 import ./status { Status }
-import ./trend { Trend }
+import ./trend { Trend, has_dropped }
 
 // What's known at the end of `day`.
 pub data History { day: Date, groups: Groups, releases: Releases, fixes: Fixes, sessions: Sessions }
@@ -79,6 +79,7 @@ spec fn History.describes(self, entry: Entry) -> Bool {
     and @counts(entry, group.added)
     and @marks_returns(entry, group.added)
     and @marks_new(entry, group.added)
+    and @marks_fading(entry, group)
     and @names_first_release(entry, group.added)
     and @names_newest_fix(entry)
 }
@@ -92,6 +93,15 @@ spec fn History.marks_new(self, entry: Entry, reports: [Report]) -> Bool {
   is_earliest(entry.first_seen, entry.message, reports)
     and (entry.status is :returning
       or (entry.status is :new) == (time.date(entry.first_seen) == @day))
+}
+
+// A quiet day for the whole console doesn't make a bug look as if it's fading.
+spec fn History.marks_fading(self, entry: Entry, group: Group) -> Bool {
+  match entry.status {
+    :fading => has_dropped(group, @day, @sessions)
+    :ongoing | :quiet => not entry.trend.is_fading()
+    :returning | :new => true
+  }
 }
 
 // The group came from that release, and from no listed one that's older.
@@ -163,6 +173,7 @@ fn History.entry(self, signature: Signature, group: Group) -> Entry {
   claim @counts(result, group.added)
   claim @marks_returns(result, group.added)
   claim @marks_new(result, group.added)
+  claim @marks_fading(result, group)
   claim @names_first_release(result, group.added)
   claim @names_newest_fix(result)
 

@@ -15,16 +15,53 @@ pub data Rate { users: Int, sessions: Int } where users >= 0 and sessions > 0
 pub data Trend { today: Rate?, before: Rate? }
 
 pub fn Trend.of(group: Group, day: Date, sessions: Sessions) -> Trend {
+  claim if result.is_fading() { has_dropped(group, day, sessions) }
+
   var rates = List<Rate>()
   for days_ago in 1..=days_compared {
+    invariant every rate in rates {
+      any ago in 1..8 { is_rate_on(rate, group, day, ago, sessions) }
+    }
+
     earlier = day.plus_days(-days_ago) else break
 
     // The days before the bug existed would make its usual rate look lower than it is.
     if earlier < time.date(group.first_seen) { break }
-    if rate_on(group, earlier, sessions) is some(rate) { rates.push(rate) }
+    if rate_on(group, earlier, sessions) is some(rate) {
+      prove is_rate_on(rate, group, day, days_ago, sessions)
+      rates.push(rate)
+    }
   }
 
+  proof no_higher_together(rates, group.users_on(day) + 1, sessions.on(day) else 0)
   Trend { today: rate_on(group, day, sessions), before: combined(rates) }
+}
+
+// Whether a larger share of sessions was hit on one of the seven days before, even if one more
+// person had been hit on this one. Fewer sessions alone can't make that so.
+pub spec fn has_dropped(group: Group, day: Date, sessions: Sessions) -> Bool {
+  now = sessions.on(day) else return false
+  any days_ago in 1..8 {
+    day.plus_days(-days_ago) is some(earlier)
+      and sessions.on(earlier) is some(then)
+      and (group.users_on(day) + 1) * then < group.users_on(earlier) * now
+  }
+}
+
+spec fn is_rate_on(rate: Rate, group: Group, day: Date, days_ago: Int, sessions: Sessions) -> Bool {
+  1 <= days_ago <= 7
+    and day.plus_days(-days_ago) is some(earlier)
+    and rate.users == group.users_on(earlier)
+    and sessions.on(earlier) == rate.sessions
+}
+
+// If no day's rate is above `users` per `sessions`, nor is the rate of all the days together.
+proof fn no_higher_together(rates: [Rate], users: Int, sessions: Int) {
+  claim if rates.all(rate => rate.users * sessions <= users * rate.sessions) {
+    rates.sum(rate => rate.users) * sessions <= users * rates.sum(rate => rate.sessions)
+  }
+
+  if rates.size > 0 { no_higher_together(rates[..rates.size - 1], users, sessions) }
 }
 
 fn rate_on(group: Group, day: Date, sessions: Sessions) -> Rate? {
