@@ -22,13 +22,30 @@ pub UnlistedRelease is Shown {
 pub const empty_file = "group,release"
 
 pub fn Fixes.parse(text: Str, releases: Releases) -> Fixes {
+  // A group's fixes are the releases in its own rows, with the times that releases.csv gives them.
+  claim if succeeds and csv.decode<Row>(text, ',') returns rows {
+    every group_id: Text, fix: Release {
+      result.of(group_id).has(fix) == lists(rows, group_id, fix, releases)
+    }
+  }
+
   var by_group = Map<Text, List<Release>>()
-  for row in csv.decode<Row>(text, ',') {
+  rows = csv.decode<Row>(text, ',')
+  for at, row in rows {
+    invariant every group_id: Text, fix: Release {
+      (by_group.get(group_id) is some(fixes) and fixes.has(fix))
+        == lists(rows[..at], group_id, fix, releases)
+    }
+
     release = releases.get(row.release) else fail UnlistedRelease { name: row.release }
     by_group.get_or_insert(row.group, []).push(release)
   }
 
   Fixes { by_group }
+}
+
+spec fn lists(rows: [Row], group_id: Str, fix: Release, releases: Releases) -> Bool {
+  rows.any(row => row.group == group_id and releases.get(row.release) == fix)
 }
 
 pub fn Fixes.of(self, group_id: Str) -> List<Release> { @by_group.get(group_id) else [] }

@@ -22,8 +22,19 @@ pub Conflict is Shown {
 }
 
 pub fn Releases.parse(text: Str) -> Releases {
+  // Looking up a name finds its own row, and nothing if it has none.
+  claim if succeeds and csv.decode<Release>(text, ',') returns rows {
+    every name: Text, release: Release {
+      (result.get(name) == release) == (release.name == name and rows.has(release))
+    }
+  }
+
   var by_name = Map<Text, Release>(), by_time = Map<Moment, Text>()
-  for release in csv.decode<Release>(text, ',') {
+  rows = csv.decode<Release>(text, ',')
+  for at, release in rows {
+    invariant every row in rows[..at] { by_name.get(row.name) == row }
+    invariant every name, listed in by_name { listed.name == name and rows.has(listed) }
+
     if by_name.has(release.name) { fail Conflict.listed_twice(release.name) }
     if by_time.put(release.released_at, release.name) is some(other) {
       fail Conflict.same_time(other, release.name)
