@@ -86,6 +86,10 @@ pub proof fn route_is_ignored<T: Key + Copy>(
 
 // Finds the frames of the outermost recursion, if there is one.
 pub fn outermost_cycle<T: Key + Copy>(frames: [T]) -> [T]? {
+  claim if result is some(cycle) {
+    cycle.size > 0 and every frame in cycle { frames.has(frame) }
+  }
+
   last_at = last_positions(frames)
   var cycles = List<(Size, Size)>()
   for at, frame in frames {

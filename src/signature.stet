@@ -25,13 +25,29 @@ pub fn Signature.of(report: Report, symbols: Table, framework: Framework) -> Sig
   // Positions are translated only with their own release's table.
   proved require symbols.release == report.release
 
+  // Each frame is a place in this report's stack, under a name that this table gives it, or else
+  // marked with the report's release.
+  spec locations = stack.parse(report.stack else "")
+  claim every frame in result.frames() { frame.is_among(locations, symbols) }
+
+  // If the stack has one of the console's own frames, the trace has one too, and no others.
+  claim if any location in locations { not framework.owns(file_at(location, symbols)) } {
+    result.frames().size > 0 and every frame in result.frames() { not framework.owns(frame.file()) }
+  }
+
   var frames = stack.parse(report.stack else "").map(location => translate(location, symbols))
+  prove every at, frame in frames { frame.is_among(locations, symbols) } by {
+    prove frame.stands_for(locations[at], symbols)
+  }
+
   if frames.is_empty() { return :no_stack(without_ids(report.message else "")) }
 
   // If every frame is the framework's, they're all there is to tell this error from others.
   if frames.any(frame => not framework.owns(frame.file())) {
     frames.retain(frame => not framework.owns(frame.file()))
   }
+
+  prove every frame in frames { frame.is_among(locations, symbols) }
 
   // The stack can run out anywhere in a cycle, and the browser cuts off the other end.
   if is_stack_overflow(report.message else "")
@@ -42,11 +58,38 @@ pub fn Signature.of(report: Report, symbols: Table, framework: Framework) -> Sig
   :calls(recursion.collapse(frames))
 }
 
+spec fn Signature.frames(self) -> [Frame] {
+  match self {
+    :calls(frames) | :stack_overflow(frames) => frames
+    :no_stack(_) => []
+  }
+}
+
+spec fn Frame.is_among(self, locations: [Location], symbols: Table) -> Bool {
+  opaque
+  any location in locations { @stands_for(location, symbols) }
+}
+
+spec fn Frame.stands_for(self, location: Location, symbols: Table) -> Bool {
+  match self {
+    :translated(function) => symbols.lists(location, function)
+    :untranslated(release, script, position) =>
+      release == symbols.release and script == location.script and position == location.position
+  }
+}
+
+spec fn file_at(location: Location, symbols: Table) -> Str {
+  if symbols.translate(location) is some(function) { function.source } else { location.script }
+}
+
 fn is_stack_overflow(message: Str) -> Bool {
   message.contains("Maximum call stack size exceeded") or message.contains("too much recursion")
 }
 
 fn translate(location: Location, symbols: Table) -> Frame {
+  claim result.stands_for(location, symbols)
+  claim result.file() == file_at(location, symbols)
+
   match symbols.translate(location) {
     some(function) => :translated(function)
     none => :untranslated(symbols.release, location.script, location.position)
