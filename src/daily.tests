@@ -35,4 +35,6 @@ test "the first release is the oldest, even if a newer one reported first" {
     daily_after([report_on(3, "ann", "dev"), report_on(4, "ann", "r3"), report_on(5, "ann", "r2")])
   expect daily.ranking[0].first_release == "r2"
   expect daily_after([report_on(5, "ann", "dev")]).ranking[0].first_release == "dev"
+  unlisted = each(["beta", "dev"], ["dev", "beta"]).map(name => report_on(5, "ann", name))
+  expect daily_after(unlisted).ranking[0].first_release == "beta"
 }

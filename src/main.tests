@@ -160,6 +160,44 @@ test "damaged reports are named, and the rest are counted" with scenarios {
   )
 }
 
+test "either kind of skipped input gives exit code 1, and a hidden file doesn't" with scenarios {
+  (name, text, exit_code) = each(
+    ("b.jsonl", "[", 1),
+    ("b.json", line(5, "cy", "r1", 5), 1),
+    (".b.jsonl", line(5, "cy", "r1", 5), 0),
+  )
+  command = each("report in", "report in --json", "show in 794787809cd33892")
+  with_folder(two_bugs(), () => {
+    without = run_command(command)
+    write_file("in/reports/{name}", text)
+    outcome = run_command(command)
+    expect outcome.exit_code == exit_code and outcome.stdout == without.stdout
+  })
+}
+
+test "an optional file that can't be read isn't taken for a missing one" with scenarios {
+  name = each("fixes.csv", "framework.txt", "symbols/r1.csv")
+  with_folder(two_bugs(), () => {
+    write_file("in/{name}", [u8(0xff)])
+    expect run_command("report in") == refusal("in/{name}: it isn't UTF-8 text")
+  })
+}
+
+test "a day with no reports is pointed out, even if other days have some" with scenarios {
+  with_folder([line(4, "ann", "r1", 5)], () => {
+    expect run_command("report in").stderr
+      == "error-groups: warning: there are no reports for 2027-01-05\n"
+  })
+}
+
+test "only the first five unlisted releases are named" with scenarios {
+  with_folder(["g", "f", "e", "d", "c", "b", "a"].map(name => line(5, "ann", name, 5)), () => {
+    expect run_command("report in").stderr.lines() == [
+      "error-groups: warning: releases.csv doesn't list a, b, c, d, e and 2 more, whose traces are untranslated",
+    ]
+  })
+}
+
 test "a release with no table never borrows another's" with scenarios {
   with_folder(["r1", "r3", "../symbols/r1"].map(release => line(5, "ann", release, 5)), () => {
     outcome = run_command("report in")

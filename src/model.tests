@@ -89,7 +89,11 @@ pub fn World.files(self) -> Map<Text, Text> {
   for day in 1..=10 { files["sessions.csv"].add("{date(day)},{@sessions(day)}\n") }
   files["fixes.csv"] = "group,release\n"
   for (bug, release) in @fixes { files["fixes.csv"].add("{bug.id},{release_name(release)}\n") }
-  files["reports/all.jsonl"] = @bursts.flat_map(burst => burst.lines()).join("\n")
+
+  // Each burst is spread over the files, so that one person can be in several.
+  lines = @bursts.flat_map(burst => burst.lines())
+  for part in 0..3 { files["reports/{part}.jsonl"] = "" }
+  for at, line in lines { files["reports/{at % 3}.jsonl"].add("{line}\n") }
   files
 }
 
