@@ -108,6 +108,44 @@ test "show prints one group, and takes a fix into account" with scenarios {
   })
 }
 
+test "the table goes by people, and has a fading group that the totals leave out" with scenarios {
+  looping = List.filled(3, line(5, "ann", "r1", 5))
+  wide = ["ann", "bob"].map(user => line_with_stack(5, user, "r1", ["a.js:1:15", "a.js:1:5"]))
+  gone = ["ann", "bob"].map(user => line_with_stack(4, user, "r1", ["{"x".repeat(101)}:1:1"]))
+  with_folder(gone + looping + wide, () => {
+    lines = run_command("report in").stdout.lines().map(text => text.words().list().join(" "))
+    expect lines[1] == "5 reports in 2 groups, 2 users affected, 2,000 sessions"
+    expect lines[4..].map(text => "{text[17..]}") == [
+      "new 2 2 1.00 - r1 - load (a.ts)",
+      "new 1 3 0.50 - r1 - save (a.ts)",
+      "fading 0 0 0.00 2.00 r1 - {"x".repeat(100)}...",
+    ]
+  })
+}
+
+test "show prints the whole trace, innermost first" with scenarios {
+  expected = """
+    Where       save (a.ts)
+    Message     Oops
+    Status      ongoing on 2027-01-05
+    That day    1 user, 1 report
+    Per 1k      0.50 (usual: 1.00)
+    First seen  2027-01-04T12:00:00.000Z
+    First in    r1
+    Fixed in    -
+    Trace       save (a.ts)
+                load (a.ts)
+
+    """
+  with_folder(
+    [4, 5].map(day => line_with_stack(day, "ann", "r1", ["a.js:1:5", "a.js:1:15"])),
+    () => {
+      id = run_command("report in").stdout.lines()[4].first_bytes(16)
+      expect run_command("show in {id}") == CommandResult { stdout: "Group       {id}\n{expected}" }
+    },
+  )
+}
+
 test "FIXED IN is the newest fix, whichever row it's in" with scenarios {
   rows = each(["r1", "r2", "r3"], ["r3", "r2", "r1"], ["r1", "r3", "r2"])
     .map(release => "794787809cd33892,{release}")

@@ -25,6 +25,13 @@ echo '{"time":"2027-01-05T12:00:00Z","release":"r1","user":"ann"}' > in/reports/
 expect_exit 0 "$PROGRAM" report in
 expect_text out '1 report in 1 group, 1 user affected, 10 sessions'
 
+expect_exit 2 "$PROGRAM" report in --day yesterday
+
+if [ -c /dev/full ]; then
+  expect_exit 3 sh -c '"$PROGRAM" report in > /dev/full'
+  expect_text err 'the output is incomplete'
+fi
+
 expect_exit 2 "$PROGRAM" report missing
 expect_text err 'no such file or folder'
 
