@@ -44,6 +44,18 @@ test "the same position in two releases isn't taken for the same code" {
   expect sign(Table.empty("r1"), [10]) != sign(Table.empty("r2"), [10])
 }
 
+test "a stack that's cut at ten frames only matches if nothing but the framework's was lost" {
+  r1 = table_of("r1", "abcF")
+  for filler in [20, 40] {
+    whole = [10, 20] + List.filled(8, filler) + [30]
+    expect sign(r1, whole) == :calls(own_frames("abc"))
+    expect sign(r1, whole[..10]) == :calls(own_frames("ab"))
+  }
+
+  whole = [10, 20, 30] + List.filled(9, 40)
+  expect sign(r1, whole[..10]) == sign(r1, whole)
+}
+
 test "errors that are wholly inside the framework stay apart" {
   r1 = table_of("r1", "FG")
   expect sign(r1, [10]) != sign(r1, [20])
@@ -60,12 +72,19 @@ test "a stack overflow has one signature, wherever the stack ran out or was cut"
   expect sign(r1, columns, message) == :stack_overflow(own_frames("abc"))
 }
 
+test "a stack overflow is known by its outermost cycle, even if an inner one is longer" {
+  overflow = sign(table_of("r1", "abcde"), [10, 20, 30, 10, 40, 50, 40], "too much recursion")
+  expect overflow == :stack_overflow(own_frames("de"))
+  expect overflow.summary() == "stack overflow in d (src/x.js)"
+}
+
 test "only a browser's own words make an error a stack overflow" {
   r1 = table_of("r1", "abcd")
   message = each(
     "Error: recursion limit reached in the policy editor",
     "Error: too much data",
     "RangeError: Maximum upload size exceeded",
+    "Error: Maximum call duration exceeded",
     "Error: no call stack",
     "RangeError: Invalid array length",
     "",

@@ -42,6 +42,11 @@ test "a message that looks like a frame isn't one" {
   expect places(["Error: the job failed", "at 10:30:00", "    at f (a.js:1:2)"]) == ["a.js 1 2"]
 }
 
+test "another error's stack in Chrome's message can't be told from its own" {
+  lines = ["Error: save failed: Error: offline", "    at f (a.js:1:2)", "    at g (a.js:3:4)"]
+  expect places(lines) == ["a.js 1 2", "a.js 3 4"]
+}
+
 test "Chrome's frames are still read if they've all lost their indentation" {
   expect places(["Error", "at f (a.js:1:2)", "at a.js:3:4"]) == ["a.js 1 2", "a.js 3 4"]
 }
