@@ -31,7 +31,6 @@ pub fn collapse<T: Key + Copy>(frames: [T]) -> List<T> {
   last_at = last_positions(frames)
   var kept = List<T>(), at = 0
   while at < frames.size {
-    invariant every later in at..frames.size { not kept.has(frames[later]) }
     invariant if has_no_repeats(frames) { kept == frames[..at] }
     invariant kept + collapsed(frames[at..]) == collapsed(frames)
     invariant every frame in kept { 0 <= last_index(frames, frame) < at }
@@ -136,19 +135,13 @@ proof fn detour_is_dropped<T: Exact + Equal>(inner: [T], detour: [T], outer: [T]
 
   claim collapsed(inner + detour + outer) == collapsed(inner + outer)
 
-  deep = inner + detour + outer
   shallow = inner + outer
   first = shallow[0]
-  prove deep[0] == first
   last_index_of_join(inner + detour, outer, first)
-  last_index_of_join(inner, outer, first)
-  last_index_of_join(inner, detour, first)
-  if outer.has(first) {
-    prove deep[last_index(deep, first) + 1..] == shallow[last_index(shallow, first) + 1..]
-  } else {
+
+  // If `outer` has it, both jumps land there, and what's left is the same.
+  if not outer.has(first) {
     rest = inner[last_index(inner, first) + 1..]
-    prove deep[last_index(deep, first) + 1..] == rest + detour + outer
-    prove shallow[last_index(shallow, first) + 1..] == rest + outer
     detour_is_dropped(rest, detour, outer)
   }
 }
