@@ -10,6 +10,9 @@
 - **Should a stack that the browser cut short match the whole one?** Here it doesn't, unless the
   error is a stack overflow, since a few shared frames don't show that two errors are one bug. Chrome
   keeps 10 frames unless the console raises `Error.stackTraceLimit`.
+- **Should a script that no table covers, such as another site's, be left out of a trace?** Here it
+  isn't, unless framework.txt matches it, since it may be all that tells two bugs apart. So such a bug
+  is a new group in each release, and its return in a later one isn't marked.
 
 ## Rules that must always hold
 1. Every report is counted in exactly one group.
@@ -17,7 +20,7 @@
 3. A position is translated only with the table of the release that sent it.
 4. An error from a release older than a fix never marks that bug as returning.
 5. Reports of the same calls are one group, whatever the browser, release, framework frames or depth of
-   recursion.
+   recursion. README.md, under "When one bug is still several groups", says where this stops.
 6. No group is ranked above one that affected more people.
 7. A quiet day for the whole console doesn't make a bug look as if it's fading.
 

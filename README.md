@@ -49,7 +49,7 @@ CSV file begins with its column names. Times are RFC 3339, and days are in UTC.
 | `sessions.csv` | `date,sessions`. The report is for the last of these days, unless you pass `--day`. |
 | `symbols/RELEASE.csv` | `script,start_line,start_column,end_line,end_column,function,source` |
 | `fixes.csv` (optional) | `group,release`: a group's id, and a release that fixed it. If it returns and you fix it again, add a row. |
-| `framework.txt` (optional) | A pattern on each line, in place of the default `*node_modules/*`. It's matched with a frame's source, or with its URL if it's untranslated. Changing these can change groups' ids. |
+| `framework.txt` (optional) | A pattern on each line, in place of the default `*node_modules/*`. It's matched with the whole of a frame's source, or if it's untranslated, of its URL without a query or fragment. Changing these can change groups' ids. |
 
 In a table of symbols, `script` is the script's URL, or what follows any of its slashes. Positions
 count from 1, and include both ends. Functions may nest, and the innermost wins. A function is known
@@ -58,23 +58,57 @@ by its name and source, so give anonymous ones different names, such as `DiskRow
 Two million reports (1.3 GB) in 1,000 groups took 11 seconds and 72 MB. Memory grows with the tables,
 the groups, and the people in each group on each day.
 
+## When one bug is still several groups
+
+Reports are one group if the same functions are left on their stacks, whatever the browser, release,
+framework frames or depth of recursion. That rule stops in these cases. Each extra group has its own
+id, people and fixes, so the bug may rank too low, or come back as "new" and not as "returning".
+
+- **A script that no table covers,** such as another site's. Its frames only match the same position in
+  the same release, so a bug with one on its stack is a new group in each release. There's no warning
+  unless the release's whole table is missing. Add the script to the tables, or its URL to
+  framework.txt. That file replaces the default pattern, so put `*node_modules/*` in it too.
+- **A stack that the browser cut short.** Chrome keeps 10 frames, counting the framework's and each
+  level of a recursion. If that loses one of the console's own callers, the report doesn't match the
+  whole stack, or one that was cut elsewhere. Have the console raise `Error.stackTraceLimit`. A stack
+  overflow is grouped by its cycle, but only if the frames that are left show it repeating.
+- **A recursion that also passes through the function that threw,** or another between it and the
+  recursion. Different routes through that recursion can leave different traces.
+- **A stack that's all framework frames.** They're kept, so they have to match.
+- **A message that reads as frames,** as when it quotes another error's stack. Chrome puts the message
+  in `error.stack`, so those frames join the trace there, and not in other browsers.
+
 ## What's proved, and what's tested
 
-Proved:
-- Adding a report counts it once in the group for its trace, and changes no other group. The counts
-  in a day's ranking add up to all that the groups hold for that day.
-- A group's count of people for a day goes up the first time that a person is hit, and at no other time.
-- A report is only translated with a table that was loaded under its own release's name, and a name
-  only comes from a row that covers the position. Reading the right file, and finding the innermost
-  row, are only tested.
-- Errors from releases older than any of a group's fixes never mark it as returning, and one from a
-  release that has all its fixes always does. Looking up its fixes and releases is only tested.
-- A collapsed trace has no function twice and keeps both its ends, and a trace with no recursion
-  isn't changed.
-- No group is ranked above one that affected more people.
-- A day's rate only counts as fading if it would be below the usual one even with one more person
-  hit. Working out the two rates is only tested.
+Proved of each entry in the ranking, and of the one that `show` finds, from the reports in its group:
+- It's returning just when it has a fix, and one of that day's errors came from a listed release that
+  has all its fixes. So errors from releases older than a fix never mark it as returning.
+- Otherwise, it's new just when its earliest report is on that day.
+- It counts each of that day's reports, and each person once.
+- FIXED IN is its newest fix. FIRST IN is a release that it came from, and it came from no listed one
+  that's older.
+- It's only fading if one of the seven days before had a higher rate than that day would have with one
+  more person hit. The thresholds, and that a drop which meets them is marked, are only tested.
 
-All else is only tested, including reading stacks and files, removing framework frames, "new", the
-first release and the printing. One test compares whole rankings with a model that knows each
-error's true bug.
+Also proved:
+- Adding a report counts it once in the group for its trace, and changes no other group.
+- The ranking has each group with a report that day, once, and its counts add up to all that the groups
+  hold for that day. No group is ranked above one that affected more people.
+- Looking up a release, or a group's fixes, gives what its own rows say, once the CSV has been read.
+- A report is only translated with a table that was loaded under its own release's name. Each frame of
+  its trace is a place in its stack, and a name only comes from a row that covers that place. Reading
+  the right file, and finding the innermost row, are only tested.
+- If a stack has one of the console's own frames, its trace has no framework frames. Matching the
+  patterns is only tested, and so is keeping the rest of the console's frames.
+- Collapsing recursion leaves no function twice, keeps both ends, and doesn't change a trace with no
+  recursion. What's kept comes from the stack, in its order, and each function in it called the one
+  before, once the framework's frames are gone.
+- Going round a cycle of calls more times collapses to the same trace. So does any route from a function
+  back to itself, apart from the case above. That's proved of collapsing alone: that whole reports of one
+  bug then share a group is only tested, as is grouping stack overflows.
+
+These proofs start from the reports, stacks and rows as they were read, and stop at the entries. All
+else is only tested, including reading the folder and the stacks, which day a report falls on, looking
+up a day's sessions, the day's total of people, the order of ties, the warnings and the printing. One
+test compares whole rankings with a model that knows each error's true bug. The Firefox and Safari
+stacks in the tests are written by hand.
