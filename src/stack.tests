@@ -37,6 +37,12 @@ test "an @ in a function's name isn't taken for the start of its URL" {
   expect places([line]) == ["{url} 3 4"]
 }
 
+test "a function that's named after a label or a URL keeps its frame" {
+  url = "https://c.example/a.js"
+  line = each("    at Save (draft) ({url}:3:4)", "GET https://api.example/disks@{url}:3:4")
+  expect places([line]) == ["{url} 3 4"]
+}
+
 test "a message that looks like a frame isn't one" {
   expect places(["Error: no mail for ann@host:10:30", "    at f (a.js:1:2)"]) == ["a.js 1 2"]
   expect places(["Error: the job failed", "at 10:30:00", "    at f (a.js:1:2)"]) == ["a.js 1 2"]
