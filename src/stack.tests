@@ -43,6 +43,25 @@ test "a function that's named after a label or a URL keeps its frame" {
   expect places([line]) == ["{url} 3 4"]
 }
 
+// All that browsers put around a frame's name and location.
+const punctuation: List<Text> = [
+  "", "f", " ", "(", ")", "@", ":1", "?", "#", "at ", "async ", "/x://",
+]
+
+test "no name changes where a frame is, in any browser" {
+  url = each(
+    "https://c.example/a.js",
+    "https://c.example/@ui/(home)/a.js",
+    "blob:https://c.example/1",
+  )
+  (before, between, after) = each(("    at ", " (", ")"), ("", "@", ""))
+  pairs = punctuation.flat_map(first => punctuation.map(second => first + second))
+  for name in pairs.flat_map(pair => punctuation.map(third => pair + third)) {
+    lines = ["{before}{name}{between}{url}:3:4{after}", "{before}g{between}{url}:5:6{after}"]
+    expect places(lines) == ["{url} 3 4", "{url} 5 6"]
+  }
+}
+
 test "a message that looks like a frame isn't one" {
   expect places(["Error: no mail for ann@host:10:30", "    at f (a.js:1:2)"]) == ["a.js 1 2"]
   expect places(["Error: the job failed", "at 10:30:00", "    at f (a.js:1:2)"]) == ["a.js 1 2"]
