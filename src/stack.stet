@@ -22,23 +22,42 @@ pub fn parse(stack: Str) -> List<Location> {
   })
 }
 
-fn is_chrome_frame(line: Str) -> Bool { line.trim_start().starts_with("at ") }
+fn is_chrome_frame(line: Str) -> Bool {
+  frame = line.trim().strip_prefix("at ") else return false
+
+  // In "at risk@LOCATION", that's only the start of a function's name.
+  frame.ends_with(")") or starts_with_scheme(frame) or url_after_name(frame) is none
+}
 
 // Finds the location in "at name (LOCATION)", "at LOCATION" or "at async LOCATION".
 fn chrome_location(line: Str) -> Str? {
   frame = try line.trim().strip_prefix("at ")
   call = frame.strip_suffix(")") else return frame.trim_prefix("async ")
-  call.cut_text(" (").1
+
+  // A name can have a space, but a URL can't.
+  call.cut_last_text(" (").1
 }
 
 // Finds the location in "name@LOCATION". Safari writes the same, or the location by itself.
 fn firefox_location(line: Str) -> Str? {
   frame = line.trim()
-  scheme_end = frame.find_bytes("://") else return frame.cut('@').1
+  if url_after_name(frame) is some(url) { return url }
+  if starts_with_scheme(frame) { frame } else { frame.cut('@').1 }
+}
 
-  // A name and a URL can each have an @ of their own, but a URL's scheme can't.
-  at = frame[..scheme_end].find_last('@') else return frame
-  frame[at + 1..]
+// A name and a URL can each have an @ of their own, so this looks for one before a scheme.
+fn url_after_name(frame: Str) -> Str? {
+  var rest = try frame.cut('@').1
+  while not starts_with_scheme(rest) { rest = try rest.cut('@').1 }
+  rest
+}
+
+// The colon allows for "blob:https://".
+const scheme_bytes = ascii_set_where(c => c is 'a'..='z' | '0'..='9' | '+' | '-' | '.' | ':')
+
+fn starts_with_scheme(text: Str) -> Bool {
+  end = text.bytes.skip(0, scheme_bytes)
+  text.bytes[..end].ends_with(":") and text.bytes[end..].starts_with("//")
 }
 
 // Reads "URL:LINE:COLUMN".
