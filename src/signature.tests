@@ -13,13 +13,20 @@ fn table_of(release: Str, letters: Str) -> Table {
 }
 
 fn sign(symbols: Table, columns: [Int], message: Str = "Error") -> Signature {
-  frames = columns.map(column => "t@app.js:1:{column}").join("\n")
+  sign_stack(symbols, columns.map(column => "t@app.js:1:{column}").join("\n"), message)
+}
+
+fn chrome_stack(heading: Str, columns: [Int]) -> Text {
+  heading + columns.map(column => "\n    at t (app.js:1:{column})").join("")
+}
+
+fn sign_stack(symbols: Table, text: Str, message: Str?) -> Signature {
   report = Report {
     time: Moment.epoch(),
     release: symbols.release,
     user: none,
     message,
-    stack: frames,
+    stack: text,
   }
 
   Signature.of(report, symbols, Framework.parse(framework.default_patterns))
@@ -37,6 +44,12 @@ test "one bug has one signature in all its disguises" {
   expect sign(r1, [15, 25, 35], "in other words") == expected
   expect sign(r1, [40, 10, 20, 41, 21, 42, 22, 30, 43]) == expected
   expect sign(table_of("r2", "Fcba"), [40, 30, 20]) == expected
+}
+
+test "an error that quotes another's stack is the same bug in Chrome" {
+  r1 = table_of("r1", "abc")
+  message = chrome_stack("Error: save failed: Error: offline", [30])
+  expect sign_stack(r1, chrome_stack(message, [10, 20]), message) == sign(r1, [10, 20])
 }
 
 test "the same position in two releases isn't taken for the same code" {
