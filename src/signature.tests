@@ -52,6 +52,39 @@ test "an error that quotes another's stack is the same bug in Chrome" {
   expect sign_stack(r1, chrome_stack(message, [10, 20]), message) == sign(r1, [10, 20])
 }
 
+table Words          | text: Str {
+  plain              | "it failed"
+  colon              | ": "
+  line_break         | "\n"
+  windows_line_break | "\r\n"
+  time               | "  at 10:30:00"
+  chrome_frame       | "\n    at t (app.js:1:30)"
+  firefox_frame      | "t@https://c.example/app.js:1:30"
+}
+
+// What comes before the message in `error.message`, `String(error)` and `window.onerror`.
+const message_prefixes: List<Text> = ["", "TypeError: ", "Uncaught TypeError: "]
+
+test "no message changes the trace that Chrome puts below it" (words: List<Words>) {
+  message = words.map(piece => piece.text).join("")
+  text = chrome_stack("TypeError: {message}", [10, 20])
+  for prefix in message_prefixes {
+    expect sign_stack(table_of("r1", "abc"), text, prefix + message) == :calls(own_frames("ab"))
+  }
+}
+
+test "a stack that's only Chrome's line for the message has no frames" {
+  message = each("no mail for ann@host:10:30", "in t@https://c.example/app.js:1:10")
+  expect sign_stack(table_of("r1", "a"), "TypeError: {message}", each(message_prefixes) + message)
+    is :no_stack(_)
+}
+
+test "a report whose message repeats its own stack keeps its frames" {
+  text = each(chrome_stack("Error: offline", [10]), "t@app.js:1:10")
+  message = each("", "save failed: ") + text
+  expect sign_stack(table_of("r1", "a"), text, message) == :calls(own_frames("a"))
+}
+
 test "the same position in two releases isn't taken for the same code" {
   expect sign(table_of("r1", "ab"), [10]) != sign(table_of("r2", "ba"), [10])
   expect sign(Table.empty("r1"), [10]) != sign(Table.empty("r2"), [10])
