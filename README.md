@@ -75,8 +75,9 @@ id, people and fixes, so the bug may rank too low, or come back as "new" and not
 - **A recursion that also passes through the function that threw,** or another between it and the
   recursion. Different routes through that recursion can leave different traces.
 - **A stack that's all framework frames.** They're kept, so they have to match.
-- **A message that reads as frames,** as when it quotes another error's stack. Chrome puts the message
-  in `error.stack`, so those frames join the trace there, and not in other browsers.
+- **A message that quotes another error's stack, if the report doesn't have it whole.** Chrome puts the
+  message in `error.stack`, and only the report's `message` shows where it ends. If that's missing, cut
+  or reworded, the quoted frames join the trace there, and not in other browsers.
 
 ## What's proved, and what's tested
 

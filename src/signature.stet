@@ -27,7 +27,7 @@ pub fn Signature.of(report: Report, symbols: Table, framework: Framework) -> Sig
 
   // Each frame is a place in this report's stack, under a name that this table gives it, or else
   // marked with the report's release.
-  spec locations = stack.parse(report.stack else "")
+  spec locations = stack.parse(report.stack else "", report.message else "")
   claim every frame in result.frames() { frame.is_among(locations, symbols) }
 
   // If the stack has one of the console's own frames, the trace has one too, and no others.
@@ -35,7 +35,8 @@ pub fn Signature.of(report: Report, symbols: Table, framework: Framework) -> Sig
     result.frames().size > 0 and every frame in result.frames() { not framework.owns(frame.file()) }
   }
 
-  var frames = stack.parse(report.stack else "").map(location => translate(location, symbols))
+  var frames = stack.parse(report.stack else "", report.message else "")
+    .map(location => translate(location, symbols))
   prove every at, frame in frames { frame.is_among(locations, symbols) } by {
     prove frame.stands_for(locations[at], symbols)
   }

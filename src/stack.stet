@@ -10,16 +10,27 @@ pub data Location { script: Str, position: Position }
 
 // Lists where each call was, innermost first. It leaves out the message, built-in functions and
 // browser extensions, which all depend on the browser and not on the bug.
-pub fn parse(stack: Str) -> List<Location> {
-  lines = stack.lines()
+pub fn parse(stack: Str, message: Str) -> List<Location> {
+  lines = (below_message(stack, message) else stack).lines()
 
-  // Chrome puts the message above the frames, where it could pass for a frame of another browser,
-  // or for one of its own that isn't indented.
+  // If the report's message is missing or was reworded, Chrome's is still here. It could pass for a
+  // frame of another browser, or for one of Chrome's that isn't indented.
   is_chrome = lines.any(is_chrome_frame)
   start = lines.find_where(line => line.starts_with(" ") and is_chrome_frame(line)) else 0
   lines[start..].filter_map(line => {
     parse_location(try if is_chrome { chrome_location(line) } else { firefox_location(line) })
   })
+}
+
+// Chrome begins a stack with "TypeError: MESSAGE", and the message may quote other frames. The
+// report's copy of it may have the error's type in front too.
+fn below_message(stack: Str, message: Str) -> Str? {
+  body = try stack.cut_text(": ").1
+  quoted = if body.starts_with(message) { message } else { try message.cut_text(": ").1 }
+  rest = try body.strip_prefix(quoted)
+  ends_its_line = rest.cut('\n').0.is_blank()
+  is_copy_of_stack = rest.is_blank() and quoted.lines().any(is_chrome_frame)
+  if ends_its_line and not is_copy_of_stack { rest } else { none }
 }
 
 fn is_chrome_frame(line: Str) -> Bool {

@@ -1,6 +1,6 @@
 fn places(lines: [Str]) -> List<Text> {
   text = lines.join("\n")
-  parse(text).map(found => "{found.script} {found.position.line} {found.position.column}")
+  parse(text, "").map(found => "{found.script} {found.position.line} {found.position.column}")
 }
 
 test "each browser's stack gives the same locations" {
@@ -67,7 +67,7 @@ test "a message that looks like a frame isn't one" {
   expect places(["Error: the job failed", "at 10:30:00", "    at f (a.js:1:2)"]) == ["a.js 1 2"]
 }
 
-test "another error's stack in Chrome's message can't be told from its own" {
+test "if the report has no message, a stack that Chrome's quotes can't be told from its own" {
   lines = ["Error: save failed: Error: offline", "    at f (a.js:1:2)", "    at g (a.js:3:4)"]
   expect places(lines) == ["a.js 1 2", "a.js 3 4"]
 }
@@ -91,6 +91,6 @@ test "extensions, evaluated code and broken lines have no location" {
   expect places([line]).is_empty()
 }
 
-test "any text gives at most one location for each line" (text: Text) {
-  expect parse(text).size <= text.lines().size
+test "any text gives at most one location for each line" (text: Text, message: Text) {
+  expect parse(text, message).size <= text.lines().size
 }
