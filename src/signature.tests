@@ -124,6 +124,23 @@ test "a stack overflow is known by its outermost cycle, even if an inner one is 
   expect overflow.summary() == "stack overflow in d (src/x.js)"
 }
 
+const chrome_overflow = "RangeError: Maximum call stack size exceeded"
+
+test "a whole stack's overflow isn't blamed on a harmless recursion in its callers" {
+  columns = List.filled(5000, 10) + [20, 30, 20]
+  expect sign(table_of("r1", "abc"), columns, chrome_overflow) == :stack_overflow(own_frames("a"))
+}
+
+test "the call in which the stack ran out isn't in the cycle, even if they share a helper" {
+  columns = [20, 30, 10, 20, 10, 20, 10, 20, 10, 20]
+  expect sign(table_of("r1", "abc"), columns, chrome_overflow) == :stack_overflow(own_frames("ab"))
+}
+
+test "Chrome's stack shows an overflow, even if the report has no message" {
+  expect sign_stack(table_of("r1", "ab"), chrome_stack(chrome_overflow, [20, 10, 20]), none)
+    == :stack_overflow(own_frames("ab"))
+}
+
 test "only a browser's own words make an error a stack overflow" {
   r1 = table_of("r1", "abcd")
   message = each(
