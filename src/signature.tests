@@ -141,6 +141,42 @@ test "Chrome's stack shows an overflow, even if the report has no message" {
     == :stack_overflow(own_frames("ab"))
 }
 
+type Letter = u8 where 'a' <= it <= 'f'
+type FewCalls = List<Letter> where it.size <= 20
+type CycleSize = Int where 1 <= it <= 4
+
+test "an overflow is known by the cycle that ran away, whatever it called and whatever called it" (
+  last_calls: FewCalls,
+  cycle_size: CycleSize,
+  callers: FewCalls,
+) {
+  r1 = table_of("r1", "abcdef")
+  cycle = "abcd"[..cycle_size]
+
+  // These are the limits of Chrome, Safari and Firefox, and then raised ones. The last calls can
+  // only be told from the cycle if they take up at most a quarter of the stack.
+  for limit in [10, 100, 128, 129, 300, 10_000] {
+    for phase in 0..cycle_size {
+      inner = last_calls.first_items(limit / 4).map(letter => u8(letter))
+      whole = concat([inner, cycle.repeat(400)[phase..], callers.map(letter => u8(letter))])
+      columns = whole.first_items(limit).map(letter => (Int(letter) - 'a' + 1) * 10)
+      text = chrome_stack(chrome_overflow, columns)
+      expect sign_stack(r1, text, chrome_overflow) == :stack_overflow(own_frames(cycle))
+      expect sign_stack(r1, text, none) == :stack_overflow(own_frames(cycle))
+    }
+  }
+}
+
+test "a cycle that has a shorter one inside it is still found whole" {
+  cycle = each("aab", "ababac", "aaaaaab", "abababac")
+  size = each(10, 100, 128, 129, 1000)
+  for phase in 0..cycle.size {
+    columns = List.filled_by(size, at => (Int(cycle[(at + phase) % cycle.size]) - 'a' + 1) * 10)
+    expect sign(table_of("r1", "abc"), columns, chrome_overflow)
+      == :stack_overflow(own_frames(if cycle.has('c') { "abc" } else { "ab" }))
+  }
+}
+
 test "only a browser's own words make an error a stack overflow" {
   r1 = table_of("r1", "abcd")
   message = each(
