@@ -31,7 +31,9 @@
 - A trace that's all framework frames keeps them.
 - A report with no frames is grouped by its message, ignoring each word that has a digit.
 - Collapsing recursion drops everything between a function's first and last frames.
-- A stack overflow, known by its message, is grouped by the set of functions in its cycle.
+- A stack overflow, known by its message or its stack's first line, is grouped by the set of functions
+  in its outermost cycle. Of over 128 frames, only the middle half is searched. Of fewer, the innermost
+  quarter is left out if the rest is one cycle at least twice over.
 - A position that its release's table doesn't cover stays untranslated, and only matches the same
   position in the same release.
 - Reports from a release with no table, or one that isn't in releases.csv, are grouped untranslated,

@@ -70,8 +70,10 @@ id, people and fixes, so the bug may rank too low, or come back as "new" and not
   framework.txt. That file replaces the default pattern, so put `*node_modules/*` in it too.
 - **A stack that the browser cut short.** Chrome keeps 10 frames, counting the framework's and each
   level of a recursion. If that loses one of the console's own callers, the report doesn't match the
-  whole stack, or one that was cut elsewhere. Have the console raise `Error.stackTraceLimit`. A stack
-  overflow is grouped by its cycle, but only if the frames that are left show it repeating.
+  whole stack, or one that was cut elsewhere. Have the console raise `Error.stackTraceLimit`.
+- **A stack overflow whose frames don't show its cycle plainly.** They have to show it repeating, and
+  the calls in which the stack ran out can pass for part of it if they fill over a quarter of them. A
+  cycle that's all the framework's is only seen if none of the console's frames is on the stack.
 - **A recursion that also passes through the function that threw,** or another between it and the
   recursion. Different routes through that recursion can leave different traces.
 - **A stack that's all framework frames.** They're kept, so they have to match.

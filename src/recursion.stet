@@ -83,8 +83,37 @@ pub proof fn route_is_ignored<T: Key + Copy>(
   detour_is_dropped(inner, [function] + route, [function] + outer)
 }
 
+// Firefox keeps this many frames, and other browsers fewer, unless the console asks for more.
+const max_usual_frames = 128
+
+// Finds the frames of the recursion that overflowed a stack, if they show one.
+pub fn runaway_cycle<T: Key + Copy>(frames: [T]) -> [T]? {
+  claim if result is some(cycle) {
+    cycle.size > 0 and every frame in cycle { frames.has(frame) }
+  }
+
+  // The innermost frames may be calls that the cycle was making when the stack ran out.
+  quarter = frames.size / 4
+  outer = frames[quarter..]
+
+  // A long stack may also reach the cycle's callers, which can have recursions of their own.
+  if frames.size > max_usual_frames { return outermost_cycle(outer[..outer.size - quarter]) }
+
+  // A long cycle needs all the frames to show itself.
+  outermost_cycle(if only_repeats(outer) { outer } else { frames })
+}
+
+// Whether the frames are nothing but one cycle, at least twice over.
+fn only_repeats<T: Equal>(frames: [T]) -> Bool {
+  for period in 1..=frames.size / 2 {
+    if frames[period..] == frames[..frames.size - period] { return true }
+  }
+
+  false
+}
+
 // Finds the frames of the outermost recursion, if there is one.
-pub fn outermost_cycle<T: Key + Copy>(frames: [T]) -> [T]? {
+fn outermost_cycle<T: Key + Copy>(frames: [T]) -> [T]? {
   claim if result is some(cycle) {
     cycle.size > 0 and every frame in cycle { frames.has(frame) }
   }

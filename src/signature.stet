@@ -51,8 +51,7 @@ pub fn Signature.of(report: Report, symbols: Table, framework: Framework) -> Sig
   prove every frame in frames { frame.is_among(locations, symbols) }
 
   // The stack can run out anywhere in a cycle, and the browser cuts off the other end.
-  if is_stack_overflow(report.message else "")
-      and recursion.outermost_cycle(frames) is some(cycle) {
+  if is_stack_overflow(report) and recursion.runaway_cycle(frames) is some(cycle) {
     return :stack_overflow(Set.of(cycle).keys().sorted_by(frame => frame.describe()))
   }
 
@@ -83,7 +82,12 @@ spec fn file_at(location: Location, symbols: Table) -> Str {
   if symbols.translate(location) is some(function) { function.source } else { location.script }
 }
 
-fn is_stack_overflow(message: Str) -> Bool {
+fn is_stack_overflow(report: Report) -> Bool {
+  // A report may have no message, but Chrome also puts it on the stack's first line.
+  says_overflow(report.message else "") or says_overflow((report.stack else "").cut('\n').0)
+}
+
+fn says_overflow(message: Str) -> Bool {
   message.contains("Maximum call stack size exceeded") or message.contains("too much recursion")
 }
 
