@@ -1,3 +1,5 @@
+import ./stack
+
 fn table_of(rows: Str) -> Table {
   Table.parse("r1", "script,start_line,start_column,end_line,end_column,function,source\n{rows}")
 }
@@ -22,6 +24,12 @@ test "a script is found by the longest ending of its URL" {
   expect symbols.name_at("https://c.example/v2/main.js", 1, 5) == "shell"
   expect symbols.name_at("https://c.example/v2/disks/main.js", 1, 5) == "disks"
   expect symbols.name_at("https://c.example/domain.js", 1, 5) is none
+}
+
+test "a table can name a script by a URL that has a query" {
+  url = "https://c.example/a.js?v=3"
+  location = stack.parse("t@{url}:1:5", "")[0]
+  expect table_of("{url},1,1,1,9,save,a.ts").translate(location)?.name == "save"
 }
 
 test "rows that can't be right are refused" {
