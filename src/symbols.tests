@@ -32,6 +32,18 @@ test "a table can name a script by a URL that has a query" {
   expect table_of("{url},1,1,1,9,save,a.ts").translate(location)?.name == "save"
 }
 
+test "a stack's URL is found under every name that README.md allows for it" {
+  url = each("https://c.example", "http://c.example:8443/@ui/(home)")
+    + "/a.js"
+    + each("", "?", "?v=1:2", "#top", "?v=3#top", "#top?v=3")
+  location = stack.parse(each("t@{url}:1:5", "    at t ({url}:1:5)"), "")[0]
+  parts = url.split('/').list()
+  for first in 0..parts.size {
+    symbols = table_of("{parts[first..].join("/")},1,1,1,9,save,a.ts")
+    expect symbols.translate(location)?.name == "save"
+  }
+}
+
 test "rows that can't be right are refused" {
   row = each("a.js,1,9,1,8,f,a.ts", "a.js,1,0,1,8,f,a.ts", "a.js,1,1,1,8,,a.ts")
   expect table_of(row) fails csv.RecordError { line: 2, .. }
