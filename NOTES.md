@@ -47,5 +47,6 @@
 - A group's message is that of its earliest report.
 - A group's id depends only on what it's grouped by, and mustn't change between versions.
 - These stop the run: two releases with one name or time, a slash in a release's name, a day listed
-  twice, a fix in an unlisted release, and rows of a table that cross or have the same span.
+  twice, a fix in an unlisted release, rows of a table that cross or have the same span, and two scripts
+  in a table that differ only in their query or fragment.
 - In reports/, hidden files are ignored, and anything else that isn't .jsonl is skipped with exit code 1.

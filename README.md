@@ -51,9 +51,10 @@ CSV file begins with its column names. Times are RFC 3339, and days are in UTC.
 | `fixes.csv` (optional) | `group,release`: a group's id, and a release that fixed it. If it returns and you fix it again, add a row. |
 | `framework.txt` (optional) | A pattern on each line, in place of the default `*node_modules/*`. It's matched with the whole of a frame's source, or if it's untranslated, of its URL without a query or fragment. Changing these can change groups' ids. |
 
-In a table of symbols, `script` is the script's URL, or what follows any of its slashes. Positions
-count from 1, and include both ends. Functions may nest, and the innermost wins. A function is known
-by its name and source, so give anonymous ones different names, such as `DiskRow/onClick`.
+In a table of symbols, `script` is the script's URL, or what follows any of its slashes. A query or
+fragment is ignored. Positions count from 1, and include both ends. Functions may nest, and the
+innermost wins. A function is known by its name and source, so give anonymous ones different names,
+such as `DiskRow/onClick`.
 
 Two million reports (1.3 GB) in 1,000 groups took 11 seconds and 72 MB. Memory grows with the tables,
 the groups, and the people in each group on each day.

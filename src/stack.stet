@@ -79,8 +79,11 @@ fn parse_location(text: Str) -> Location? {
 
   // A space marks code that `eval` ran, whose position isn't a place in any script.
   if url.has(' ') or url == "<anonymous>" or is_extension(url) { return none }
-  Location { script: url.cut('?').0.cut('#').0, position }
+  Location { script: without_query(url), position }
 }
+
+// Drops a fragment too.
+pub fn without_query(url: Str) -> Str { url.cut('?').0.cut('#').0 }
 
 fn is_extension(url: Str) -> Bool {
   scheme = url.cut(':').0

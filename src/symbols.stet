@@ -39,6 +39,12 @@ pub Overlap is Shown {
   }
 }
 
+pub data SameScript { script: Text }
+
+pub SameScript is Shown {
+  fn text(self) -> LogLine { "{@script} is listed with different queries or fragments" }
+}
+
 pub fn Table.empty(release: Str) -> Table { Table { release, scripts: Map() } }
 
 pub fn Table.parse(release: Str, text: Str) -> Table {
@@ -52,7 +58,13 @@ pub fn Table.parse(release: Str, text: Str) -> Table {
   }
 
   var scripts = Map<Text, Script>()
-  for (name, spans) in spans_by_script.into_list() { scripts[name] = Script.new(name, spans) }
+  for (url, spans) in spans_by_script.into_list() {
+    // A frame has lost its query, so it couldn't choose between two such scripts.
+    name = stack.without_query(url)
+    if scripts.has(name) { fail SameScript { script: name } }
+    scripts[name] = Script.new(url, spans)
+  }
+
   Table { release, scripts }
 }
 

@@ -44,6 +44,11 @@ test "a stack's URL is found under every name that README.md allows for it" {
   }
 }
 
+test "scripts that only a query tells apart are refused, and not mixed up" {
+  rows = "load.js?m=a,1,1,1,9,f,a.ts\nload.js?m=b,1,2,1,8,g,b.ts"
+  expect table_of(rows) fails SameScript { script: "load.js" }
+}
+
 test "rows that can't be right are refused" {
   row = each("a.js,1,9,1,8,f,a.ts", "a.js,1,0,1,8,f,a.ts", "a.js,1,1,1,8,,a.ts")
   expect table_of(row) fails csv.RecordError { line: 2, .. }
