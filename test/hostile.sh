@@ -1,0 +1,27 @@
+#!/bin/sh
+# Anyone can send a report, so no single one may hold up the built program, $PROGRAM.
+set -eu
+
+mkdir -p in/reports in/symbols
+printf 'date,sessions\n2027-01-05,10\n' > in/sessions.csv
+printf 'release,released_at\nr1,2027-01-01T00:00:00Z\n' > in/releases.csv
+
+# A table of only a few scripts would be searched without hashing their names.
+awk 'BEGIN {
+  print "script,start_line,start_column,end_line,end_column,function,source"
+  for (n = 0; n < 100; n++) printf "s%d.js,1,1,1,9,f,a.ts\n", n
+}' > in/symbols/r1.csv
+
+# Takes a report's fields, in which % stands for 2 MB or more of the second argument. That takes well
+# under a second if the work is in proportion to its size, and minutes if it's the square of that.
+expect_quick() {
+  FIELDS=$1 PIECE=$2 awk 'BEGIN {
+    for (flood = ENVIRON["PIECE"]; length(flood) < 2000000;) flood = flood flood
+    split(ENVIRON["FIELDS"], around, "%")
+    print "{\"time\":\"2027-01-05T12:00:00Z\",\"release\":\"r1\"," around[1] flood around[2] "}"
+  }' > in/reports/a.jsonl
+  timeout 20 "$PROGRAM" report in > out 2> err || { echo "exit code $? for $1 with $2"; exit 1; }
+  grep -qF '1 report in 1 group' out
+}
+
+expect_quick '"stack":"t@https://%a.js:1:1"' /
