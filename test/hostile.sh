@@ -24,4 +24,16 @@ expect_quick() {
   grep -qF '1 report in 1 group' out
 }
 
-expect_quick '"stack":"t@https://%a.js:1:1"' /
+for piece in / @ : @a: :// '?' '#' ' (' ': ' 'at ' '\n' '\n at ' 1 node_modules; do
+  for fields in \
+    '"stack":"t@https://%a.js:1:1"' \
+    '"stack":"%@https://c.example/a.js:1:1"' \
+    '"stack":"    at t (https://%a.js:1:1)"' \
+    '"stack":"Error: %\n    at a.js:1:1"' \
+    '"message":"%"' \
+    '"user":"%"'; do
+    expect_quick "$fields" "$piece"
+  done
+done
+
+expect_quick '"message":"too much recursion","stack":"%t@b.js:1:1"' 't@a.js:1:1\n'
