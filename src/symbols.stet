@@ -14,7 +14,7 @@ fn Span.covers(self, position: Position) -> Bool { @start <= position and positi
 // of the span directly around it.
 type Script { spans: List<Span>, parents: List<Size?> }
 
-pub type Table { pub readonly release: Text, scripts: Map<Text, Script> }
+pub type Table { pub readonly release: Text, scripts: Map<Text, Script>, max_name_size: Size }
 
 type Name = Text where not it.is_blank(), "can't be blank"
 type Ordinal = Int where it >= 1, "must be 1 or more"
@@ -45,7 +45,7 @@ pub SameScript is Shown {
   fn text(self) -> LogLine { "{@script} is listed with different queries or fragments" }
 }
 
-pub fn Table.empty(release: Str) -> Table { Table { release, scripts: Map() } }
+pub fn Table.empty(release: Str) -> Table { Table { release, scripts: Map(), max_name_size: 0 } }
 
 pub fn Table.parse(release: Str, text: Str) -> Table {
   var spans_by_script = Map<Text, List<Span>>()
@@ -65,7 +65,7 @@ pub fn Table.parse(release: Str, text: Str) -> Table {
     scripts[name] = Script.new(url, spans)
   }
 
-  Table { release, scripts }
+  Table { release, max_name_size: scripts.map((name, _) => name.size).max() else 0, scripts }
 }
 
 fn Script.new(name: Str, unsorted: [Span]) -> Script {
@@ -108,8 +108,9 @@ pub fn Table.translate(self, location: Location) -> read Function? {
   claim if result is some(function) { @lists(location, function) }
 
   // The table may name a script by its whole URL, or by what follows any slash. The longest wins.
+  // Anyone can send a URL, and looking up every ending of a huge one would take minutes.
   var name = location.script
-  while not @scripts.has(name) {
+  while name.size > @max_name_size or not @scripts.has(name) {
     invariant location.script.ends_with(name)
 
     name = try name.cut('/').1
