@@ -32,6 +32,9 @@ if [ -c /dev/full ]; then
   expect_text err 'the output is incomplete'
 fi
 
+ln -s moved.csv in/fixes.csv
+expect_exit 2 "$PROGRAM" report in
+
 expect_exit 2 "$PROGRAM" report missing
 expect_text err 'no such file or folder'
 
