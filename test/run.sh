@@ -32,8 +32,16 @@ if [ -c /dev/full ]; then
   expect_text err 'the output is incomplete'
 fi
 
-ln -s moved.csv in/fixes.csv
-expect_exit 2 "$PROGRAM" report in
+# An optional file that's there but can't be read is never taken for a missing one.
+mkdir in/symbols
+for name in fixes.csv framework.txt symbols/r1.csv; do
+  for make in 'ln -s moved' "ln -s ${name#*/}" mkdir; do
+    $make "in/$name"
+    expect_exit 2 "$PROGRAM" report in
+    expect_text err "$name"
+    rm -r "in/$name"
+  done
+done
 
 expect_exit 2 "$PROGRAM" report missing
 expect_text err 'no such file or folder'
