@@ -49,4 +49,5 @@
 - These stop the run: two releases with one name or time, a slash in a release's name, a day listed
   twice, a fix in an unlisted release, rows of a table that cross or have the same span, and two scripts
   in a table that differ only in their query or fragment.
+- An optional file or a table that's there but can't be read, such as a broken link, also stops the run.
 - In reports/, hidden files are ignored, and anything else that isn't .jsonl is skipped with exit code 1.

@@ -1,4 +1,5 @@
 // Reads the input folder. README.md describes its files.
+import file_details
 import io
 import time { Date }
 import ./daily { History }
@@ -49,7 +50,9 @@ fn parse_file<T: Owned, E: Shown>(
 }
 
 fn read_optional(path: Path) -> Text? {
-  io.read_text(path) catch io.Error { reason: :missing, .. } { return none }
+  // A broken link is a mistake, and not a file that was left out.
+  if file_details.metadata(path, follow: false) is none { return none }
+  io.read_text(path)
 }
 
 type Loader {
