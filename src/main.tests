@@ -275,6 +275,18 @@ test "a script with no table splits a bug by release, until a pattern matches it
   })
 }
 
+test "a return that an incomplete table hides is warned of" with scenarios {
+  with_folder([line(4, "ann", "r1", 5), line(5, "ann", "r2", 15)], () => {
+    write_file("in/fixes.csv", "group,release\n794787809cd33892,r2")
+    write_file("in/symbols/r2.csv", symbols_header)
+    outcome = run_command("report in")
+    expect outcome.exit_code == 0 and outcome.stdout.contains(" new ")
+    expect outcome.stderr.lines() == [
+      "error-groups: warning: 1 group can't be matched across releases, since the tables lack positions in a.js",
+    ]
+  })
+}
+
 test "a pattern isn't matched with the URL of a translated frame" with scenarios {
   with_folder([line_with_stack(5, "ann", "r1", ["a.js:1:5", "a.js:9:9", "b.js:1:1"])], () => {
     write_file("in/framework.txt", "a.js")
