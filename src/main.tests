@@ -287,6 +287,31 @@ test "a return that an incomplete table hides is warned of" with scenarios {
   })
 }
 
+table Place    | text: Str {
+  covered      | "a.js:1:5"
+  gap          | "a.js:7:7"
+  other_script | "b.js:1:5"
+  framework    | "node_modules/c.js:1:5"
+}
+
+test "there's a warning just when one of that day's bugs is split between two releases" (
+  earlier: List<Place>,
+  today: List<Place>,
+) with scenarios {
+  reports = ["r1", "r2"].flat_map(release => {
+    [(4, earlier), (5, today)].map(((day, places)) => {
+      line_with_stack(day, "ann", release, places.map(place => place.text))
+    })
+  })
+
+  with_folder(reports, () => {
+    write_file("in/symbols/r2.csv", "{symbols_header}a.js,1,1,1,9,save,a.ts")
+    is_split = ranked_traces().size > 1
+    expect run_command("report in").stderr.contains("2 groups can't be matched") == is_split
+    expect is_split or run_command("report in").stderr == ""
+  })
+}
+
 test "a pattern isn't matched with the URL of a translated frame" with scenarios {
   with_folder([line_with_stack(5, "ann", "r1", ["a.js:1:5", "a.js:9:9", "b.js:1:1"])], () => {
     write_file("in/framework.txt", "a.js")
