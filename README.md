@@ -66,9 +66,10 @@ framework frames or depth of recursion. That rule stops in these cases. Each ext
 id, people and fixes, so the bug may rank too low, or come back as "new" and not as "returning".
 
 - **A script that no table covers,** such as another site's. Its frames only match the same position in
-  the same release, so a bug with one on its stack is a new group in each release. There's no warning
-  unless the release's whole table is missing. Add the script to the tables, or its URL to
-  framework.txt. That file replaces the default pattern, so put `*node_modules/*` in it too.
+  the same release, so a bug with one on its stack is a new group in each release. If its URL varies,
+  as a `blob:` or a page's own does, it's a group for each URL. A warning names such scripts. Add them
+  to the tables, or their URLs to framework.txt. That file replaces the default pattern, so put
+  `*node_modules/*` in it too.
 - **A stack that the browser cut short.** Chrome keeps 10 frames, counting the framework's and each
   level of a recursion. If that loses one of the console's own callers, the report doesn't match the
   whole stack, or one that was cut elsewhere. Have the console raise `Error.stackTraceLimit`.

@@ -31,7 +31,7 @@ pub fn load(folder: Path, chosen_day: Date?) -> Loaded {
   var loader = Loader { day, releases, framework: Framework.parse(patterns) }
   for name in io.list_names("{folder}/reports") { loader.read_reports(folder, name) }
   Loaded {
-    warnings: loader.warnings + loader.unlisted_warning(),
+    warnings: loader.warnings + loader.unlisted_warning() + loader.uncovered_warning(),
     has_skipped_input: loader.has_skipped_input,
     history: History { day, groups: take loader.groups, releases, fixes: recorded, sessions },
   }
@@ -59,7 +59,8 @@ type Loader {
   day: Date,
   releases: Releases,
   framework: Framework,
-  tables: Map<Text, Table> = Map(),  // Each is read when a report first needs it.
+  tables: Map<Text, Table> = Map(),         // Each is read when a report first needs it.
+  releases_with_tables: Set<Text> = Set(),  // The rest of `tables` are empty stand-ins.
   groups: Groups = Groups(),
   warnings: List<Text> = [],
   has_skipped_input: Bool = false,
@@ -117,18 +118,36 @@ fn Loader.read_table(edit self, folder: Path, release: Str) -> Table {
     return Table.empty(release)
   }
 
+  @releases_with_tables.add(release)
   Table.parse(release, text) catch e { fail BadInput { message: "symbols/{release}.csv: {e}" } }
 }
 
-const unlisted_names_shown = 5
-
 fn Loader.unlisted_warning(self) -> List<Text> {
-  names = @tables.keys().filter(name => @releases.get(name) is none).sorted()
+  names = @tables.keys().filter(name => @releases.get(name) is none)
   if names.is_empty() { return [] }
-  var shown = names.first_items(unlisted_names_shown).join(", ")
-  if names.size > unlisted_names_shown {
-    shown.add(" and {names.size - unlisted_names_shown} more")
+  ["releases.csv doesn't list {first_few(names)}, whose traces are untranslated"]
+}
+
+// Such a group looks new in each release, even if it's a fixed bug that has returned. A release
+// with no table at all has its own warning.
+fn Loader.uncovered_warning(self) -> List<Text> {
+  var scripts = Set<Text>(), group_count = 0
+  for signature, group in @groups.by_signature {
+    if group.reports_on(@day) == 0 { continue }
+    uncovered = signature.untranslated_scripts(@releases_with_tables)
+    if not uncovered.is_empty() { group_count += 1 }
+    scripts.extend(uncovered)
   }
 
-  ["releases.csv doesn't list {shown}, whose traces are untranslated"]
+  if group_count == 0 { return [] }
+  problem = "{group_count.with_noun("group", "groups")} can't be matched across releases"
+  ["{problem}, since the tables lack positions in {first_few(scripts.keys())}"]
+}
+
+const max_names_shown = 5
+
+fn first_few(names: [Text]) -> Text {
+  shown = names.sorted().first_items(max_names_shown).join(", ")
+  if names.size <= max_names_shown { return shown }
+  "{shown} and {names.size - max_names_shown} more"
 }

@@ -145,3 +145,14 @@ pub fn Signature.trace(self) -> List<Text> {
     :no_stack(_) => []
   }
 }
+
+// Lists the script of each untranslated frame that's from one of these releases.
+pub fn Signature.untranslated_scripts(self, releases: Set<Text>) -> List<Text> {
+  var scripts = List<Text>()
+  :calls(frames) | :stack_overflow(frames) = self else return scripts
+  for frame in frames {
+    if frame is :untranslated(release, script, _) and releases.has(release) { scripts.push(script) }
+  }
+
+  scripts
+}
