@@ -103,8 +103,10 @@ Also proved:
 - A report is only translated with a table that was loaded under its own release's name. Each frame of
   its trace is a place in its stack, and a name only comes from a row that covers that place. Reading
   the right file, and finding the innermost row, are only tested.
-- If a stack has one of the console's own frames, its trace has no framework frames. Matching the
-  patterns is only tested, and so is keeping the rest of the console's frames.
+- If a stack has one of the console's own frames, its trace has no framework frames. Unless it's a stack
+  overflow, the trace keeps the console's first and last frames, and all of them if none repeats. Any
+  frame that no pattern matches counts as the console's. Matching the patterns, and recognizing an
+  overflow, are only tested.
 - Collapsing recursion leaves no function twice, keeps both ends, and doesn't change a trace with no
   recursion. What's kept comes from the stack, in its order, and each function in it called the one
   before, once the framework's frames are gone.

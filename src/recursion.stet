@@ -128,7 +128,7 @@ fn outermost_cycle<T: Key + Copy>(frames: [T]) -> [T]? {
   frames[start..end]
 }
 
-spec fn has_no_repeats<T: Exact + Equal>(frames: [T]) -> Bool {
+pub spec fn has_no_repeats<T: Exact + Equal>(frames: [T]) -> Bool {
   every j in 0..frames.size {
     every i in 0..j { frames[i] != frames[j] }
   }

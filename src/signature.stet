@@ -35,6 +35,18 @@ pub fn Signature.of(report: Report, symbols: Table, framework: Framework) -> Sig
     result.frames().size > 0 and every frame in result.frames() { not framework.owns(frame.file()) }
   }
 
+  // None of the console's own frames is lost unless there's recursion, since that would merge bugs.
+  // Even then, the trace keeps the function that threw and the outermost caller.
+  spec own = locations
+    .map(location => translate(location, symbols))
+    .filter(frame => not framework.owns(frame.file()))
+  claim if not own.is_empty() and not is_stack_overflow(report) {
+    result is :calls(trace)
+      and trace.first() == own.first()
+      and trace.last() == own.last()
+      and (trace == own or not recursion.has_no_repeats(own))
+  }
+
   var frames = stack.parse(report.stack else "", report.message else "")
     .map(location => translate(location, symbols))
   prove every at, frame in frames { frame.is_among(locations, symbols) } by {
