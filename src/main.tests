@@ -248,6 +248,29 @@ test "a release with no table never borrows another's" with scenarios {
   })
 }
 
+test "releases and users whose names are nearly alike are kept apart" with scenarios {
+  names: List<Text> = ["v1.0", "V1.0", "v1.0+2", "v1.0-rc", "v1.0.0", "v1.00", "1.0", "v1.0.csv"]
+  with_folder(names.map(name => line(5, name, name, 5)), () => {
+    var releases = "release,released_at\n"
+    for at, name in names {
+      releases.add("{name},2026-12-01T00:00:0{at}Z\n")
+      write_file("in/symbols/{name}.csv", "{symbols_header}a.js,1,1,1,9,save,{name}.ts")
+    }
+
+    write_file("in/releases.csv", releases)
+    expect ranked_traces().sorted() == names.map(name => "save ({name}.ts)").sorted()
+    expect run_command("report in").stdout.contains(", {names.size} users affected")
+  })
+}
+
+test "a long trace is printed whole, and warned of even if it has no user" with scenarios {
+  places = List.filled_by(30, at => "b.js:1:{at + 1}")
+  with_folder([line_with_stack(5, "", "r1", places.map(place => place[..]))], () => {
+    expect ranked_traces() == [places.join(", ")]
+    expect run_command("report in").stderr.contains("1 group can't be matched")
+  })
+}
+
 test "framework.txt takes the place of the default pattern" with scenarios {
   rows = "a.js,1,1,1,9,save,a.ts\na.js,2,1,2,9,grid,vendor/b.ts\na.js,3,1,3,9,run,node_modules/c.js"
   with_folder([line_with_stack(5, "ann", "r1", ["a.js:1:5", "a.js:2:5", "a.js:3:5"])], () => {

@@ -209,3 +209,7 @@ test "the outermost cycle leaves out what called it and what it called" {
   expect outermost_cycle("ffwlwowm".bytes) == "wlwo".bytes
   expect outermost_cycle("fwm".bytes) is none
 }
+
+test "a cycle is found even if it only just fits in Firefox's 128 frames" {
+  expect runaway_cycle(List.filled_by(128, at => at % 127))?.size == 127
+}

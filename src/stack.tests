@@ -72,6 +72,10 @@ test "if the report has no message, a stack that Chrome's quotes can't be told f
   expect places(lines) == ["a.js 1 2", "a.js 3 4"]
 }
 
+test "a colon in a function's name isn't taken for the start of Chrome's message" {
+  expect places(["f@a.js:1:2", "GET: disks@a.js:3:4"]) == ["a.js 1 2", "a.js 3 4"]
+}
+
 test "Chrome's frames are still read if they've all lost their indentation" {
   expect places(["Error", "at f (a.js:1:2)", "at a.js:3:4"]) == ["a.js 1 2", "a.js 3 4"]
 }

@@ -19,6 +19,11 @@ test "a function can span lines, and both of its ends belong to it" {
   }
 }
 
+test "of two functions that start together, the one that ends on an earlier line is the inner" {
+  symbols = table_of("a.js,1,1,2,9,inner,a.ts\na.js,1,1,3,5,outer,a.ts")
+  expect symbols.name_at("a.js", 2, 9) == "inner" and symbols.name_at("a.js", 2, 10) == "outer"
+}
+
 test "a script is found by the longest ending of its URL" {
   symbols = table_of("main.js,1,1,1,9,shell,a.ts\ndisks/main.js,1,1,1,9,disks,b.ts")
   expect symbols.name_at("https://c.example/v2/main.js", 1, 5) == "shell"
