@@ -12,7 +12,22 @@
   keeps 10 frames unless the console raises `Error.stackTraceLimit`.
 - **Should a script that no table covers, such as another site's, be left out of a trace?** Here it
   isn't, unless framework.txt matches it, since it may be all that tells two bugs apart. So such a bug
-  is a new group in each release, and its return in a later one isn't marked.
+  is a new group in each release, and its return in a later one isn't marked. There's a warning.
+- **May a bug be "fading" on a day when it grew?** Here it may, since the day is compared with the whole
+  week: 500, 1, 1, 1 and then 60 people is fading. It could also have to be no worse than the day before.
+- **Should reports with no user keep a bug from fading?** Here they don't: 5 people one day and 500 such
+  reports the next is fading. So is a day whose reports haven't arrived, with a warning if there are none.
+- **Is a helper that's on a stack twice a recursion?** Here it is, so `assert, guard, saveDisk, guard`
+  and `assert, guard, deleteUser, guard` are one group. Keeping what lies between would tell them apart,
+  but would split a bug in a tree walk by the tree's shape.
+- **Should a recursion through the function that threw always be one group?** Here `list, walk, list,
+  object, walk` isn't grouped with `list, walk`. It also reduces to `list, object, walk`, so joining
+  them all would merge traces that have no recursion.
+- **Should a table's `app.js` match any site's or folder's app.js?** Here it does, so another site's
+  script, or another release's that a page still loads, can get this table's names. Requiring whole URLs
+  would prevent that, but would need rows for each host that serves the console.
+- **Should the callers beyond an `await` be part of a trace?** Here they are, so a browser that leaves
+  them out makes another group. Dropping them would merge bugs that fail in one shared request helper.
 
 ## Rules that must always hold
 1. Every report is counted in exactly one group.

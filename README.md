@@ -78,10 +78,23 @@ id, people and fixes, so the bug may rank too low, or come back as "new" and not
   cycle that's all the framework's is only seen if none of the console's frames is on the stack.
 - **A recursion that also passes through the function that threw,** or another between it and the
   recursion. Different routes through that recursion can leave different traces.
+- **Callers beyond an `await`.** They're kept, so a stack without them doesn't match one that has them.
 - **A stack that's all framework frames.** They're kept, so they have to match.
 - **A message that quotes another error's stack, if the report doesn't have it whole.** Chrome puts the
   message in `error.stack`, and only the report's `message` shows where it ends. If that's missing, cut
   or reworded, the quoted frames join the trace there, and not in other browsers.
+
+## When different bugs are one group
+
+Their people are added together, and one of them can mark the other as returning.
+
+- **They throw in the same function, with the same callers.** The message and the position don't count.
+- **They differ only between two calls of one helper,** which looks like recursion. Add the helper's
+  source to framework.txt.
+- **They differ only in the framework's frames,** and the stack has another frame, even one of another
+  site's script. Add that script's URL to framework.txt.
+- **Another script has the same name as one in the table,** and is translated as if it were that one.
+  Name scripts by their whole URLs.
 
 ## What's proved, and what's tested
 
@@ -118,4 +131,4 @@ These proofs start from the reports, stacks and rows as they were read, and stop
 else is only tested, including reading the folder and the stacks, which day a report falls on, looking
 up a day's sessions, the day's total of people, the order of ties, the warnings and the printing. One
 test compares whole rankings with a model that knows each error's true bug. The Firefox and Safari
-stacks in the tests are written by hand.
+stacks in the tests are written by hand, and so are Chrome's odd names, quoted stacks and overflows.
