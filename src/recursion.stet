@@ -37,7 +37,6 @@ pub fn collapse<T: Key + Copy>(frames: [T]) -> List<T> {
     invariant if kept.last() is some(frame) { last_index(frames, frame) == at - 1 }
 
     prove last_at[frames[at]] == last_index(frames, frames[at])
-    prove at + last_index(frames[at..], frames[at]) == last_index(frames, frames[at])
     kept.push(frames[at])
     at = last_at[frames[at]] + 1
   }
