@@ -43,6 +43,8 @@
 - The message and the error's type don't affect the group, since browsers word them differently. Nor
   does the position inside a function.
 - Frames of built-in functions, `eval` and browser extensions are dropped.
+- Whole lines at the top of Chrome's stack that repeat the report's message aren't frames, unless the
+  message is a copy of the whole stack.
 - A trace that's all framework frames keeps them.
 - A report with no frames is grouped by its message, ignoring each word that has a digit.
 - Collapsing recursion drops everything between a function's first and last frames.
