@@ -2,7 +2,8 @@
 import json
 import server/scenarios { CommandResult, run_command, start_command, write_file }
 import ./model { Ranking, World }
-import ./samples { releases_file }
+import ./reports { Report }
+import ./samples { january, releases_file }
 
 const symbols_header = "script,start_line,start_column,end_line,end_column,function,source\n"
 
@@ -167,6 +168,102 @@ test "both commands can print JSON" with scenarios {
     write_file("in/sessions.csv", "date,sessions\n2027-01-04,400\n2027-01-05,4000")
     expect run_command("show in 794787809cd33892 --json") == CommandResult { stdout: "{group}\n" }
     expect run_command("report in --json --top 1") == CommandResult { stdout: "{daily}\n" }
+  })
+}
+
+// A bug that throws in `function`, and how many people it hit on each day from January 1.
+data Course { function: Text, people: List<Int> }
+
+// `sessions` has each day's total, from January 1.
+fn with_courses(sessions: [Int], courses: [Course], scene: fn()) {
+  var totals = "date,sessions\n", rows = "", reports = List<Text>()
+  for at, total in sessions { totals.add("{january(at + 1)},{total}\n") }
+  for index, course in courses {
+    row = index + 1
+    rows.add("app.js,{row},1,{row},80,{course.function},src/a.ts\n")
+    for at, count in course.people {
+      for user in 0..count { reports.push(line_in_row(at + 1, "u{user}", row)) }
+    }
+  }
+
+  with_folder(reports, () => {
+    write_file("in/sessions.csv", totals)
+    write_file("in/symbols/r1.csv", symbols_header + rows)
+    scene()
+  })
+}
+
+fn line_in_row(day: Int, user: Str?, row: Int) -> Text {
+  stack = "t@https://c.example/app.js:{row}:5"
+  json.encode(Report {
+    time: january(day).start_of_day() + 12h,
+    release: "r1",
+    user,
+    message: none,
+    stack,
+  })
+}
+
+test "a bug that has picked up again is ongoing" with scenarios {
+  expected = """
+    Console errors on 2027-01-05 (UTC)
+    6 reports in 1 group, 6 users affected, 1,000 sessions
+
+    GROUP             STATUS   USERS  REPORTS  PER 1K  USUAL  FIRST IN  FIXED IN  WHERE
+    7249549056ad3145  ongoing      6        6    6.00  13.25  r1        -         a (src/a.ts)
+
+    """
+  with_courses([1000; 5], [Course { function: "a", people: [50, 1, 1, 1, 6] }], () => {
+    expect run_command("report in") == CommandResult { stdout: expected }
+    expect run_command("show in 7249549056ad3145 --json").stdout.contains(`"status":"ongoing"`)
+  })
+}
+
+test "picking up takes 3 people, and over twice the rate of a day after the worst" with scenarios {
+  courses = [
+    Course { function: "justTwice", people: [0, 20, 2, 4] },
+    Course { function: "overTwice", people: [0, 20, 2, 5] },
+    Course { function: "twoPeople", people: [0, 14, 0, 2] },
+    Course { function: "threePeople", people: [0, 14, 0, 3] },
+    Course { function: "lowBeforeWorst", people: [0, 1, 20, 5] },
+    Course { function: "tiedWorst", people: [12, 1, 12, 4] },
+    Course { function: "upForTwoDays", people: [20, 1, 4, 4] },
+  ]
+  expected = """
+    Console errors on 2027-01-04 (UTC)
+    27 reports in 7 groups, 5 users affected, 1,000 sessions
+
+    GROUP             STATUS   USERS  REPORTS  PER 1K  USUAL  FIRST IN  FIXED IN  WHERE
+    bafce6e5e5522f15  ongoing      5        5    5.00  11.00  r1        -         overTwice (src/a.ts)
+    f82be288ee79aa5b  fading       5        5    5.00  10.50  r1        -         lowBeforeWorst (src/a.ts)
+    18742cde494d4c70  fading       4        4    4.00  11.00  r1        -         justTwice (src/a.ts)
+    84816ae06557785b  fading       4        4    4.00   8.33  r1        -         tiedWorst (src/a.ts)
+    bc7b1307b63071cd  ongoing      4        4    4.00   8.33  r1        -         upForTwoDays (src/a.ts)
+    6a28b86cbe5182b8  ongoing      3        3    3.00   7.00  r1        -         threePeople (src/a.ts)
+    3a4b8bb618a41211  fading       2        2    2.00   7.00  r1        -         twoPeople (src/a.ts)
+
+    """
+  with_courses([1000; 4], courses, () => {
+    expect run_command("report in") == CommandResult { stdout: expected }
+  })
+}
+
+test "picking up goes by rates, and leaves out a day with no sessions" with scenarios {
+  courses = [
+    Course { function: "a", people: [40, 1, 0, 12] },
+    Course { function: "gone", people: [5, 1, 0, 0] },
+  ]
+  expected = """
+    Console errors on 2027-01-04 (UTC)
+    12 reports in 1 group, 12 users affected, 1,000 sessions
+
+    GROUP             STATUS  USERS  REPORTS  PER 1K  USUAL  FIRST IN  FIXED IN  WHERE
+    7249549056ad3145  fading     12       12   12.00  37.27  r1        -         a (src/a.ts)
+    e411edca87863d4a  fading      0        0    0.00   5.45  r1        -         gone (src/a.ts)
+
+    """
+  with_courses([1000, 100, 0, 1000], courses, () => {
+    expect run_command("report in") == CommandResult { stdout: expected }
   })
 }
 
