@@ -7,7 +7,7 @@ import ./reports { Report }
 import ./sessions { Sessions }
 import ./signature { Signature }
 import ./status { Status }
-import ./trend { Trend, has_dropped }
+import ./trend { Trend, has_dropped, has_picked_up }
 
 // What's known at the end of `day`.
 pub data History { day: Date, groups: Groups, releases: Releases, fixes: Fixes, sessions: Sessions }
@@ -95,10 +95,11 @@ spec fn History.marks_new(self, entry: Entry, reports: [Report]) -> Bool {
       or (entry.status is :new) == (time.date(entry.first_seen) == @day))
 }
 
-// A quiet day for the whole console doesn't make a bug look as if it's fading.
+// A quiet day for the whole console doesn't make a bug look as if it's fading, and a bug that has
+// picked up is never marked so.
 spec fn History.marks_fading(self, entry: Entry, group: Group) -> Bool {
   match entry.status {
-    :fading => has_dropped(group, @day, @sessions)
+    :fading => has_dropped(group, @day, @sessions) and not has_picked_up(group, @day, @sessions)
     :ongoing | :quiet => not entry.trend.is_fading()
     :returning | :new => true
   }

@@ -79,13 +79,22 @@ test "the daily report" with scenarios {
   })
 }
 
-test "the report matches a model that knows each error's true bug" (world: World) with scenarios {
+fn check_against_model(world: World) {
   scenarios.run(main, autostart: false, () => {
     for name, text in world.files() { write_file("in/{name}", text) }
     outcome = run_command("report in --json --day 2027-01-{world.today.zero_pad(2)}")
     expect outcome.exit_code == 0
     expect json.decode<Ranking>(outcome.stdout) == world.ranking()
   })
+}
+
+test "the report matches a model that knows each error's true bug" (world: World) with scenarios {
+  check_against_model(world)
+}
+
+test "on each day around its spikes, a bug fades just when the model says" (seed: u64)
+    with scenarios {
+  for today in 1..=10 { check_against_model(World.with_spikes(seed, today)) }
 }
 
 test "show prints one group, and takes a fix into account" with scenarios {

@@ -1,6 +1,7 @@
 // A made-up console, in which each error's true bug is known. It writes the input files, and works
 // out the right report the slow way, with none of the program's code.
 import json { Json }
+import random
 
 // Each letter is a function, innermost first. Two of the bugs throw in the same one.
 pub table Bug | calls: Str | id: Str {
@@ -29,6 +30,28 @@ pub data World {
   fixes: List<(Bug, ReleaseNumber)>,
   traffic: [Few; 10],
   today: Day,
+}
+
+// One bug that hits a few people a day, and many on the days of its spikes. A World that's drawn
+// whole is seldom this close to the line between fading and ongoing.
+pub fn World.with_spikes(seed: u64, today: Day) -> World {
+  var rng = random.new(seed), bursts = List<Burst>(), traffic: [Few; 10] = [0; 10]
+  for day in 1..=10 {
+    traffic[day - 1] = rng.below(4)
+    if rng.below(3) == 0 {
+      bursts.push(plain_burst(day, first_user: 1, spread: rng.below(4)))
+    }
+
+    for _ in 0..rng.below(7) {
+      bursts.push(plain_burst(day, first_user: rng.below(4), spread: 0))
+    }
+  }
+
+  World { bursts, fixes: [], traffic, today }
+}
+
+fn plain_burst(day: Day, first_user: Few, spread: Few) -> Burst {
+  Burst { bug: :first, day, release: 1, first_user, spread, recursion: 0, is_chrome: false }
 }
 
 pub data Line {
@@ -147,14 +170,26 @@ fn World.line(self, bug: Bug) -> Line? {
 }
 
 fn World.is_fading(self, seen: [Burst], first_day: Int) -> Bool {
-  var users = 0, sessions = 0
+  if @sessions(@today) == 0 { return false }
+  hit_today = people(seen, @today)
+  var users = 0, sessions = 0, worst_rate = 0, has_doubled = false
   for day in 1..@today {
     if day < first_day or day < @today - 7 or @sessions(day) == 0 { continue }
     users += people(seen, day)
     sessions += @sessions(day)
+    rate = @rate(people(seen, day), day)
+    if rate >= worst_rate {
+      worst_rate = rate
+      has_doubled = false
+    } else if @rate(hit_today, @today) > 2 * rate {
+      has_doubled = true
+    }
   }
 
-  if sessions == 0 { return false }
+  if sessions == 0 or (hit_today >= 3 and has_doubled) { return false }
   expected = users * @sessions(@today) / sessions
-  expected >= 3 and people(seen, @today) * 2 <= expected
+  expected >= 3 and hit_today * 2 <= expected
 }
+
+// People per 600 sessions, which is a whole number for each of the totals.
+fn World.rate(self, hit: Int, day: Int) -> Int { hit * 600 / @sessions(day) }

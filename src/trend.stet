@@ -16,6 +16,7 @@ pub data Trend { today: Rate?, before: Rate? }
 
 pub fn Trend.of(group: Group, day: Date, sessions: Sessions) -> Trend {
   claim if result.is_fading() { has_dropped(group, day, sessions) }
+  claim if has_picked_up(group, day, sessions) { not result.is_fading() }
 
   var rates = List<Rate>()
   for days_ago in 1..=days_compared {
@@ -46,6 +47,40 @@ pub spec fn has_dropped(group: Group, day: Date, sessions: Sessions) -> Bool {
       and sessions.on(earlier) is some(then)
       and (group.users_on(day) + 1) * then < group.users_on(earlier) * now
   }
+}
+
+// Whether it hit at least 3 people, at over twice the rate of some day after its worst one.
+pub spec fn has_picked_up(group: Group, day: Date, sessions: Sessions) -> Bool {
+  now = sessions.on(day) else return false
+  people = group.users_on(day)
+  rates = usual_rates(group, day, sessions, 7)
+  people >= 3 and any worst in 0..rates.size {
+    is_worst(worst, rates) and any later in 0..worst {
+      people * rates[later].sessions > 2 * rates[later].users * now
+    }
+  }
+}
+
+// The worst day has the highest rate, and is the latest of any that tie. The latest rate is first.
+spec fn is_worst(worst: Int, rates: [Rate]) -> Bool {
+  rates.get(worst) is some(highest) and every at, rate in rates {
+    if at < worst {
+      rate.users * highest.sessions < highest.users * rate.sessions
+    } else {
+      rate.users * highest.sessions <= highest.users * rate.sessions
+    }
+  }
+}
+
+// The rates of the `days` days before `day`, latest first, leaving out any day that's before the
+// group's first report or has no sessions.
+spec fn usual_rates(group: Group, day: Date, sessions: Sessions, days: Int) -> [Rate] {
+  if not (1 <= days <= 7) { return [] }
+  later = usual_rates(group, day, sessions, days - 1)
+  earliest = day.plus_days(-days) else return later
+  total = sessions.on(earliest) else return later
+  if earliest < time.date(group.first_seen) { return later }
+  later + [Rate { users: group.users_on(earliest), sessions: total }]
 }
 
 spec fn is_rate_on(rate: Rate, group: Group, day: Date, days_ago: Int, sessions: Sessions) -> Bool {
