@@ -13,8 +13,6 @@
 - **Should a script that no table covers, such as another site's, be left out of a trace?** Here it
   isn't, unless framework.txt matches it, since it may be all that tells two bugs apart. So such a bug
   is a new group in each release, and its return in a later one isn't marked. There's a warning.
-- **May a bug be "fading" on a day when it grew?** Here it may, since the day is compared with the whole
-  week: 500, 1, 1, 1 and then 60 people is fading. It could also have to be no worse than the day before.
 - **Should reports with no user keep a bug from fading?** Here they don't: 5 people one day and 500 such
   reports the next is fading. So is a day whose reports haven't arrived, with a warning if there are none.
 - **Is a helper that's on a stack twice a recursion?** Here it is, so `assert, guard, saveDisk, guard`
@@ -38,6 +36,7 @@
    recursion. README.md, under "When one bug is still several groups", says where this stops.
 6. No group is ranked above one that affected more people.
 7. A quiet day for the whole console doesn't make a bug look as if it's fading.
+8. A bug that has picked up is never marked as fading.
 
 ## Other rules
 - The message and the error's type don't affect the group, since browsers word them differently. Nor

@@ -25,9 +25,14 @@ oldest release that the group has come from. A group has the first status that f
 |-|-|
 | returning | That day, it came from the release of its newest fix, or from a later one. |
 | new | Its first report is on that day. |
-| fading | Its rate is half the usual one or less, and the usual rate would have hit at least 3 people. |
+| fading | Its rate is half the usual one or less, the usual rate would have hit at least 3 people, and it hasn't picked up. |
 | ongoing | It has reports that day. |
 | quiet | It has none, and isn't in the ranking. |
+
+A group has **picked up** if it hit at least 3 people that day, at more than twice the rate of any one
+day after its worst. Only the days in its usual rate count. The worst is the one with the highest rate,
+or the latest of those that tie. So with the same sessions each day, 20, 2 and then 4 people is fading,
+but 20, 2, 5 and 20, 1, 4, 4 aren't.
 
 To see one group's trace, another day, or JSON:
 
@@ -106,7 +111,8 @@ Proved of each entry in the ranking, and of the one that `show` finds, from the 
 - FIXED IN is its newest fix. FIRST IN is a release that it came from, and it came from no listed one
   that's older.
 - It's only fading if one of the seven days before had a higher rate than that day would have with one
-  more person hit. The thresholds, and that a drop which meets them is marked, are only tested.
+  more person hit. The drop's thresholds, and that one which meets them is marked, are only tested.
+- It's never fading if it has picked up.
 
 Also proved:
 - Adding a report counts it once in the group for its trace, and changes no other group.

@@ -8,34 +8,63 @@ const days_compared = 7
 // Below this, a day on which nobody was hit is likely to be chance.
 const min_expected_users = 3
 
+// Below this, a rise is likely to be chance.
+const min_users_to_pick_up = 3
+
 // Over several days, `users` adds up each day's count, as `sessions` does.
 pub data Rate { users: Int, sessions: Int } where users >= 0 and sessions > 0
 
 // A rate is none if there's no session total for it.
-pub data Trend { today: Rate?, before: Rate? }
+pub data Trend {
+  today: Rate?,
+  before: Rate?,
+  after_worst: List<Rate>,  // each day in `before` that came after its worst one
+}
 
 pub fn Trend.of(group: Group, day: Date, sessions: Sessions) -> Trend {
   claim if result.is_fading() { has_dropped(group, day, sessions) }
   claim if has_picked_up(group, day, sessions) { not result.is_fading() }
 
+  rates = rates_before(group, day, sessions)
+  proof no_higher_together(rates, group.users_on(day) + 1, sessions.on(day) else 0)
+  Trend {
+    today: rate_on(group, day, sessions),
+    before: combined(rates),
+    after_worst: after_worst(rates),
+  }
+}
+
+// Lists the days that make up the usual rate, latest first.
+fn rates_before(group: Group, day: Date, sessions: Sessions) -> List<Rate> {
+  claim result == usual_rates(group, day, sessions, 7)
+  claim every rate in result {
+    any ago in 1..8 { is_rate_on(rate, group, day, ago, sessions) }
+  }
+
   var rates = List<Rate>()
   for days_ago in 1..=days_compared {
+    invariant rates == usual_rates(group, day, sessions, days_ago - 1)
     invariant every rate in rates {
       any ago in 1..8 { is_rate_on(rate, group, day, ago, sessions) }
     }
 
-    earlier = day.plus_days(-days_ago) else break
+    earlier = day.plus_days(-days_ago) else continue
 
     // The days before the bug existed would make its usual rate look lower than it is.
-    if earlier < time.date(group.first_seen) { break }
+    if earlier < time.date(group.first_seen) { continue }
     if rate_on(group, earlier, sessions) is some(rate) {
       prove is_rate_on(rate, group, day, days_ago, sessions)
       rates.push(rate)
     }
   }
 
-  proof no_higher_together(rates, group.users_on(day) + 1, sessions.on(day) else 0)
-  Trend { today: rate_on(group, day, sessions), before: combined(rates) }
+  rates
+}
+
+// The rates are latest first, so this goes by the latest of any that tie for the worst.
+fn after_worst(rates: [Rate]) -> [Rate] {
+  worst = rates.find_where(rate => not rates.any(other => other.is_above(rate))) else return []
+  rates[..worst]
 }
 
 // Whether a larger share of sessions was hit on one of the seven days before, even if one more
@@ -108,7 +137,7 @@ fn combined(rates: [Rate]) -> Rate? {
   Rate { users: rates.sum(rate => rate.users), sessions: rates.sum(rate => rate.sessions) }
 }
 
-// Whether the rate has at least halved, on a day with enough sessions to tell.
+// Whether the rate has at least halved and hasn't picked up, on a day with enough sessions to tell.
 pub fn Trend.is_fading(self) -> Bool {
   // Fewer sessions alone never make a bug fade. Even with one more person hit, to allow for
   // rounding, its rate would be lower than before.
@@ -120,11 +149,22 @@ pub fn Trend.is_fading(self) -> Bool {
 
   today = @today else return false
   before = @before else return false
+  if today.users >= min_users_to_pick_up and @after_worst.any(rate => today.is_over_twice(rate)) {
+    return false
+  }
 
   // Both counts are multiplied by `before.sessions`, so that nothing is rounded.
   expected = i128(before.users) * today.sessions
   actual = i128(today.users) * before.sessions
   expected >= i128(min_expected_users) * before.sessions and actual * 2 <= expected
+}
+
+fn Rate.is_above(self, other: Rate) -> Bool {
+  i128(@users) * other.sessions > i128(other.users) * @sessions
+}
+
+fn Rate.is_over_twice(self, other: Rate) -> Bool {
+  i128(@users) * other.sessions > i128(other.users) * @sessions * 2
 }
 
 pub fn Rate.per_thousand(self) -> F64 { F64(@users) * 1000.0 / F64(@sessions) }

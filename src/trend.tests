@@ -35,6 +35,26 @@ test "the usual rate covers seven days, since the first report, that have a tota
   expect trend_after(days).before == Rate { users: 4, sessions: 20 }
 }
 
+test "the worst day is the one with the highest rate, and not the most people" {
+  expect trend_after([(40, 1000), (0, 1000), (5, 100), (3, 1000)]).is_fading()
+  expect not trend_after([(5, 100), (0, 1000), (40, 1000), (3, 1000)]).is_fading()
+}
+
+test "only the usual rate's days can be the worst" {
+  rest = [0, 20, 20, 20, 20, 20, 3].map(users => (users, 1000))
+  expect not trend_after([(50, 1000)] + rest).is_fading()
+  expect trend_after([(50, 1000), (0, 1000)] + rest).is_fading()
+  expect trend_after([(50, 0)] + rest).is_fading()
+}
+
+test "rates are compared exactly, however close they are" {
+  most = 1 << 56
+  expect trend_after([(20, most), (2, most), (4, most)]).is_fading()
+  expect not trend_after([(20, most), (2, most), (4, most - 1)]).is_fading()
+  expect trend_after([(20, most), (1, most), (20, most), (4, most)]).is_fading()
+  expect not trend_after([(20, most - 1), (1, most), (20, most), (4, most)]).is_fading()
+}
+
 test "the largest totals don't overflow" {
   most = 1 << 56
   expect trend_after(List.filled(7, (3, most)) + [(1, most)]).is_fading()
