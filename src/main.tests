@@ -180,8 +180,9 @@ test "both commands can print JSON" with scenarios {
   })
 }
 
-// A bug that throws in `function`, and how many people it hit on each day from January 1.
-data Course { function: Text, people: List<Int> }
+// A bug that throws in `function`. For each day from January 1, it has how many people it hit, and
+// how many reports it sent with no user.
+data Course { function: Text, people: List<Int>, no_user: List<Int> = [] }
 
 // `sessions` has each day's total, from January 1.
 fn with_courses(sessions: [Int], courses: [Course], scene: fn()) {
@@ -192,6 +193,12 @@ fn with_courses(sessions: [Int], courses: [Course], scene: fn()) {
     rows.add("app.js,{row},1,{row},80,{course.function},src/a.ts\n")
     for at, count in course.people {
       for user in 0..count { reports.push(line_in_row(at + 1, "u{user}", row)) }
+    }
+
+    for at, count in course.no_user {
+      for sent in 0..count {
+        reports.push(line_in_row(at + 1, if sent % 2 == 0 { none } else { "" }, row))
+      }
     }
   }
 
@@ -272,6 +279,46 @@ test "picking up goes by rates, and leaves out a day with no sessions" with scen
 
     """
   with_courses([1000, 100, 0, 1000], courses, () => {
+    expect run_command("report in") == CommandResult { stdout: expected }
+  })
+}
+
+test "a bug whose reports have lost their user is ongoing" with scenarios {
+  expected = """
+    Console errors on 2027-01-02 (UTC)
+    50 reports in 1 group, 0 users affected, 1,000 sessions
+
+    GROUP             STATUS   USERS  REPORTS  PER 1K  USUAL  FIRST IN  FIXED IN  WHERE
+    7249549056ad3145  ongoing      0       50    0.00   5.00  r1        -         a (src/a.ts)
+
+    """
+  with_courses([1000; 2], [Course { function: "a", people: [5], no_user: [0, 50] }], () => {
+    expect run_command("report in") == CommandResult { stdout: expected }
+    expect run_command("show in 7249549056ad3145 --json").stdout
+      .contains(`"status":"ongoing","users":0,"reports":50,"users_per_1000_sessions":0,`)
+  })
+}
+
+test "a report with no user is a person only for fading, and only on the chosen day"
+    with scenarios {
+  courses = [
+    Course { function: "half", people: [0, 10, 2], no_user: [0, 0, 3] },
+    Course { function: "overHalf", people: [0, 10, 2], no_user: [0, 0, 4] },
+    Course { function: "noUserEarlier", people: [0, 2, 1], no_user: [0, 10, 0] },
+    Course { function: "noUserPicksUp", people: [14, 0, 1], no_user: [0, 0, 2] },
+  ]
+  expected = """
+    Console errors on 2027-01-03 (UTC)
+    15 reports in 4 groups, 2 users affected, 1,000 sessions
+
+    GROUP             STATUS   USERS  REPORTS  PER 1K  USUAL  FIRST IN  FIXED IN  WHERE
+    a04eb8fa26aa8f14  ongoing      2        6    2.00  10.00  r1        -         overHalf (src/a.ts)
+    14364ccd38f0d211  fading       2        5    2.00  10.00  r1        -         half (src/a.ts)
+    c5a6655e12cf5298  ongoing      1        3    1.00   7.00  r1        -         noUserPicksUp (src/a.ts)
+    55bc463a52f22672  ongoing      1        1    1.00   2.00  r1        -         noUserEarlier (src/a.ts)
+
+    """
+  with_courses([1000; 3], courses, () => {
     expect run_command("report in") == CommandResult { stdout: expected }
   })
 }
