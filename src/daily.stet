@@ -1,7 +1,7 @@
 // Works out all that a day's report says.
 import time { Date }
 import ./fixes { Fixes }
-import ./groups { Group, Groups, is_earliest, people_hit, was_sent }
+import ./groups { Group, Groups, has_lost_users, is_earliest, people_hit, was_sent }
 import ./releases { Release, Releases }
 import ./reports { Report }
 import ./sessions { Sessions }
@@ -206,6 +206,21 @@ fn History.entry(self, signature: Signature, group: Group) -> Entry {
     first_seen: group.first_seen,
     first_release,
     fixed_in: fixes.max_by(fix => fix.released_at)?.name,
+  }
+}
+
+// Taking the user off any of the day's reports never makes a group fade.
+pub proof fn losing_users_never_fades(
+  history: History,
+  signature: Signature,
+  group: Group,
+  stripped: Group,
+) {
+  require not group.added.is_empty()
+  require has_lost_users(history.day, group.added, stripped.added)
+
+  claim if history.entry(signature, stripped).status is :fading {
+    history.entry(signature, group).status is :fading
   }
 }
 

@@ -41,6 +41,19 @@ pub spec fn people_hit(day: Date, reports: [Report]) -> Int {
   people_hit(day, earlier) + if is_first { 1 } else { 0 }
 }
 
+// Each report with no user could be from one more person.
+pub spec fn most_people_hit(day: Date, reports: [Report]) -> Int {
+  people_hit(day, reports) + reports.count(report => report.day() == day and report.user is none)
+}
+
+// Whether `stripped` is `reports`, with the user taken off any number of that day's.
+pub spec fn has_lost_users(day: Date, reports: [Report], stripped: [Report]) -> Bool {
+  stripped.size == reports.size and every at, report in reports {
+    stripped[at] == report
+      or (report.day() == day and stripped[at] == Report { ..report, user: none })
+  }
+}
+
 pub spec fn is_earliest(seen: Moment, message: Str, reports: [Report]) -> Bool {
   reports.any(report => report.time == seen and (report.message else "") == message)
     and reports.all(report => seen <= report.time)

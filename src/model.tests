@@ -171,7 +171,8 @@ fn World.line(self, bug: Bug) -> Line? {
 
 fn World.is_fading(self, seen: [Burst], first_day: Int) -> Bool {
   if @sessions(@today) == 0 { return false }
-  hit_today = people(seen, @today)
+  no_user = seen.count(burst => burst.day == @today and burst.users().has(0))
+  hit_today = people(seen, @today) + no_user
   var users = 0, sessions = 0, worst_rate = 0, has_doubled = false
   for day in 1..@today {
     if day < first_day or day < @today - 7 or @sessions(day) == 0 { continue }

@@ -1,6 +1,6 @@
 // Compares a group's day with the week before it.
 import time { Date }
-import ./groups { Group }
+import ./groups { Group, most_people_hit }
 import ./sessions { Sessions }
 
 const days_compared = 7
@@ -68,20 +68,20 @@ fn after_worst(rates: [Rate]) -> [Rate] {
 }
 
 // Whether a larger share of sessions was hit on one of the seven days before, even if one more
-// person had been hit on this one. Fewer sessions alone can't make that so.
+// person had been hit on this one. Fewer sessions, or people signing out, can't make that so.
 pub spec fn has_dropped(group: Group, day: Date, sessions: Sessions) -> Bool {
   now = sessions.on(day) else return false
   any days_ago in 1..8 {
     day.plus_days(-days_ago) is some(earlier)
       and sessions.on(earlier) is some(then)
-      and (group.users_on(day) + 1) * then < group.users_on(earlier) * now
+      and (most_people_hit(day, group.added) + 1) * then < group.users_on(earlier) * now
   }
 }
 
-// Whether it hit at least 3 people, at over twice the rate of some day after its worst one.
+// Whether it may have hit 3 people or more, at over twice the rate of some day after its worst one.
 pub spec fn has_picked_up(group: Group, day: Date, sessions: Sessions) -> Bool {
   now = sessions.on(day) else return false
-  people = group.users_on(day)
+  people = most_people_hit(day, group.added)
   rates = usual_rates(group, day, sessions, 7)
   people >= 3 and any worst in 0..rates.size {
     is_worst(worst, rates) and any later in 0..worst {
