@@ -13,8 +13,7 @@
 - **Should a script that no table covers, such as another site's, be left out of a trace?** Here it
   isn't, unless framework.txt matches it, since it may be all that tells two bugs apart. So such a bug
   is a new group in each release, and its return in a later one isn't marked. There's a warning.
-- **Should reports with no user keep a bug from fading?** Here they don't: 5 people one day and 500 such
-  reports the next is fading. So is a day whose reports haven't arrived, with a warning if there are none.
+- **May a bug fade on a day whose reports haven't arrived?** Here it may, with a warning if there are none.
 - **Is a helper that's on a stack twice a recursion?** Here it is, so `assert, guard, saveDisk, guard`
   and `assert, guard, deleteUser, guard` are one group. Keeping what lies between would tell them apart,
   but would split a bug in a tree walk by the tree's shape.
@@ -37,6 +36,8 @@
 6. No group is ranked above one that affected more people.
 7. A quiet day for the whole console doesn't make a bug look as if it's fading.
 8. A bug that has picked up is never marked as fading.
+9. Taking the user off any of the chosen day's reports never turns a group that isn't fading into one
+   that is.
 
 ## Other rules
 - The message and the error's type don't affect the group, since browsers word them differently. Nor
@@ -55,7 +56,8 @@
 - Reports from a release with no table, or one that isn't in releases.csv, are grouped untranslated,
   with a warning. An unlisted release never marks a bug as returning, and is named as the first
   release only if the group has no listed one.
-- A report with a missing or empty user counts as a report, but not as a person.
+- A report with a missing or empty user counts as a report, but not as a person, except in deciding
+  whether a group is fading on that report's day.
 - Reports after the chosen day are ignored. Fixes aren't, even if they were released later.
 - Groups that affected equally many people are ranked by reports, and then by id.
 - The usual rate leaves out days before the group's first report, and days with no sessions. On a day

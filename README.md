@@ -34,6 +34,11 @@ day after its worst. Only the days in its usual rate count. The worst is the one
 or the latest of those that tie. So with the same sessions each day, 20, 2 and then 4 people is fading,
 but 20, 2, 5 and 20, 1, 4, 4 aren't.
 
+In deciding whether a group is fading or has picked up, each of its reports that day with **a missing or
+empty user** counts as one more person. It doesn't on earlier days, in the users and rates that are
+printed, or in the ranking's order. So one signed-out person who sends many reports can keep a bug from
+fading.
+
 To see one group's trace, another day, or JSON:
 
     tmp/error-groups show example 5ca82d8e5fd3669b
@@ -112,7 +117,9 @@ Proved of each entry in the ranking, and of the one that `show` finds, from the 
   that's older.
 - It's only fading if one of the seven days before had a higher rate than that day would have with one
   more person hit. The drop's thresholds, and that one which meets them is marked, are only tested.
-- It's never fading if it has picked up.
+- It's never fading if it has picked up. Here and above, each of that day's reports with no user counts
+  as a person. Reading an empty user as none is only tested.
+- If it isn't fading, it still isn't once the user is taken off any of its reports that day.
 
 Also proved:
 - Adding a report counts it once in the group for its trace, and changes no other group.

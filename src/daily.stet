@@ -7,7 +7,7 @@ import ./reports { Report }
 import ./sessions { Sessions }
 import ./signature { Signature }
 import ./status { Status }
-import ./trend { Trend, has_dropped, has_picked_up }
+import ./trend { Trend, fades_with_users_too, has_dropped, has_picked_up }
 
 // What's known at the end of `day`.
 pub data History { day: Date, groups: Groups, releases: Releases, fixes: Fixes, sessions: Sessions }
@@ -210,18 +210,22 @@ fn History.entry(self, signature: Signature, group: Group) -> Entry {
 }
 
 // Taking the user off any of the day's reports never makes a group fade.
-pub proof fn losing_users_never_fades(
+// Nothing calls this: it's here for its claim, which is about two calls that both return.
+pub fn losing_users_never_fades(
   history: History,
   signature: Signature,
   group: Group,
   stripped: Group,
-) {
-  require not group.added.is_empty()
-  require has_lost_users(history.day, group.added, stripped.added)
+) -> Bool {
+  proved require not group.added.is_empty()
+  proved require has_lost_users(history.day, group.added, stripped.added)
 
-  claim if history.entry(signature, stripped).status is :fading {
-    history.entry(signature, group).status is :fading
-  }
+  claim result
+
+  with_users = history.entry(signature, group)
+  without = history.entry(signature, stripped)
+  proof fades_with_users_too(group, stripped, history.day, history.sessions)
+  with_users.status is :fading or without.status is not :fading
 }
 
 // Lists the gaps in the input that could make a bad day look like a good one.

@@ -4,7 +4,12 @@ import ./reports { Report }
 import ./signature { Signature }
 
 // What one group did on one day. A report with no user adds no person.
-type Activity { reports: Size = 0, users: Set<Text> = Set(), releases: Set<Text> = Set() }
+type Activity {
+  reports: Size = 0,
+  reports_with_no_user: Size = 0,
+  users: Set<Text> = Set(),
+  releases: Set<Text> = Set(),
+}
 
 pub type Group {
   pub readonly first_seen: Moment,
@@ -21,6 +26,7 @@ pub type Group {
     @came_from(release, day) == was_sent(release, day, @added)
   }
   claim every day: Date { @users_on(day) == people_hit(day, @added) }
+  claim every day: Date { @most_users_on(day) == most_people_hit(day, @added) }
 
   // Only `Groups.add` ever holds an empty group.
   claim @added.is_empty() or is_earliest(@first_seen, @first_message, @added)
@@ -51,6 +57,21 @@ pub spec fn has_lost_users(day: Date, reports: [Report], stripped: [Report]) -> 
   stripped.size == reports.size and every at, report in reports {
     stripped[at] == report
       or (report.day() == day and stripped[at] == Report { ..report, user: none })
+  }
+}
+
+// Losing users can only raise that day's highest count of people, and changes no other day's count.
+pub proof fn counts_after_losing_users(day: Date, reports: [Report], stripped: [Report]) {
+  require has_lost_users(day, reports, stripped)
+
+  claim most_people_hit(day, stripped) >= most_people_hit(day, reports)
+  claim every other: Date {
+    other == day or people_hit(other, stripped) == people_hit(other, reports)
+  }
+
+  last = reports.size - 1
+  if last >= 0 {
+    counts_after_losing_users(day, reports[..last], stripped[..last])
   }
 }
 
@@ -86,13 +107,22 @@ fn Group.add(edit self, report: Report) {
   edit activity = @days.get_or_insert(report.day(), Activity {})
   activity.reports += 1
   activity.releases.add(report.release)
-  if report.user is some(user) { activity.users.add(user) }
+  match report.user {
+    some(user) => activity.users.add(user)
+    none => activity.reports_with_no_user += 1
+  }
+
   @added = proof_only(@added + [report])
 }
 
 pub fn Group.reports_on(self, day: Date) -> Size { @days.get(day)?.reports else 0 }
 
 pub fn Group.users_on(self, day: Date) -> Size { @days.get(day)?.users.size else 0 }
+
+// Counts each report with no user as one more person.
+pub fn Group.most_users_on(self, day: Date) -> Int {
+  @users_on(day) + (@days.get(day)?.reports_with_no_user else 0)
+}
 
 pub fn Group.came_from(self, release: Str, day: Date) -> Bool {
   @days.get(day) is some(activity) and activity.releases.has(release)

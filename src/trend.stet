@@ -1,6 +1,6 @@
 // Compares a group's day with the week before it.
 import time { Date }
-import ./groups { Group, most_people_hit }
+import ./groups { Group, counts_after_losing_users, has_lost_users, most_people_hit }
 import ./sessions { Sessions }
 
 const days_compared = 7
@@ -17,6 +17,7 @@ pub data Rate { users: Int, sessions: Int } where users >= 0 and sessions > 0
 // A rate is none if there's no session total for it.
 pub data Trend {
   today: Rate?,
+  today_at_most: Rate?,  // with one more person for each report that has no user
   before: Rate?,
   after_worst: List<Rate>,  // each day in `before` that came after its worst one
 }
@@ -26,12 +27,38 @@ pub fn Trend.of(group: Group, day: Date, sessions: Sessions) -> Trend {
   claim if has_picked_up(group, day, sessions) { not result.is_fading() }
 
   rates = rates_before(group, day, sessions)
-  proof no_higher_together(rates, group.users_on(day) + 1, sessions.on(day) else 0)
+  proof no_higher_together(rates, group.most_users_on(day) + 1, sessions.on(day) else 0)
   Trend {
     today: rate_on(group, day, sessions),
+    today_at_most: sessions.on(day)
+      .map(total => Rate { users: group.most_users_on(day), sessions: total }),
     before: combined(rates),
     after_worst: after_worst(rates),
   }
+}
+
+// A trend that fades once the day's reports have lost users would have faded with them.
+pub proof fn fades_with_users_too(group: Group, stripped: Group, day: Date, sessions: Sessions) {
+  require has_lost_users(day, group.added, stripped.added)
+  require stripped.first_seen == group.first_seen
+
+  claim if Trend.of(stripped, day, sessions).is_fading() {
+    Trend.of(group, day, sessions).is_fading()
+  }
+
+  counts_after_losing_users(day, group.added, stripped.added)
+  same_usual_rates(group, stripped, day, sessions, 7)
+}
+
+proof fn same_usual_rates(group: Group, twin: Group, day: Date, sessions: Sessions, days: Int) {
+  require twin.first_seen == group.first_seen
+  require every other: Date {
+    other == day or twin.users_on(other) == group.users_on(other)
+  }
+
+  claim usual_rates(twin, day, sessions, days) == usual_rates(group, day, sessions, days)
+
+  if days > 0 { same_usual_rates(group, twin, day, sessions, days - 1) }
 }
 
 // Lists the days that make up the usual rate, latest first.
@@ -142,12 +169,12 @@ pub fn Trend.is_fading(self) -> Bool {
   // Fewer sessions alone never make a bug fade. Even with one more person hit, to allow for
   // rounding, its rate would be lower than before.
   claim if result {
-    @today is some(now)
+    @today_at_most is some(now)
       and @before is some(usual)
       and (now.users + 1) * usual.sessions < usual.users * now.sessions
   }
 
-  today = @today else return false
+  today = @today_at_most else return false
   before = @before else return false
   if today.users >= min_users_to_pick_up and @after_worst.any(rate => today.is_over_twice(rate)) {
     return false
