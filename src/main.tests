@@ -323,6 +323,36 @@ test "a report with no user is a person only for fading, and only on the chosen 
   })
 }
 
+test "a bug is quiet on a day whose reports haven't arrived" with scenarios {
+  daily = """
+    Console errors on 2027-01-02 (UTC)
+    0 reports in 0 groups, 0 users affected, 1,000 sessions
+
+    """
+  details = """
+    Group       7249549056ad3145
+    Where       a (src/a.ts)
+    Message
+    Status      quiet on 2027-01-02
+    That day    0 users, 0 reports
+    Per 1k      0.00 (usual: 5.00)
+    First seen  2027-01-01T12:00:00.000Z
+    First in    r1
+    Fixed in    -
+    Trace       a (src/a.ts)
+
+    """
+  stderr = "error-groups: warning: there are no reports for 2027-01-02\n"
+
+  // A later day's report makes no difference.
+  with_courses([1000; 2], [Course { function: "a", people: [5, 0, each(0, 1)] }], () => {
+    expect run_command("report in") == CommandResult { stdout: daily, stderr }
+    expect run_command("show in 7249549056ad3145") == CommandResult { stdout: details, stderr }
+    expect run_command("report in --json").stdout.contains(`"groups":[]`)
+    expect run_command("show in 7249549056ad3145 --json").stdout.contains(`"status":"quiet"`)
+  })
+}
+
 test "a report can't send control codes to the terminal, or add a line" with scenarios {
   hostile = `{"time":"2027-01-05T00:00:00Z","release":"\u001b[31m\nx","message":"\u001b[H\nx"}`
   with_folder([hostile], () => {
