@@ -73,6 +73,11 @@ spec fn History.reports_that_day(self) -> Int {
   @groups.by_signature.entry_list().sum(each => each.value.reports_on(@day))
 }
 
+// Until it has, nothing can be said of how a bug is doing.
+spec fn History.has_heard_that_day(self) -> Bool {
+  any _, group in @groups.by_signature { group.added.any(report => report.day() == @day) }
+}
+
 // Whether an entry says what the reports in its own group show.
 spec fn History.describes(self, entry: Entry) -> Bool {
   @groups.by_signature.get(entry.signature) is some(group)
@@ -80,6 +85,7 @@ spec fn History.describes(self, entry: Entry) -> Bool {
     and @marks_returns(entry, group.added)
     and @marks_new(entry, group.added)
     and @marks_fading(entry, group)
+    and (@has_heard_that_day() or entry.status is :quiet)
     and @names_first_release(entry, group.added)
     and @names_newest_fix(entry)
 }

@@ -170,7 +170,7 @@ fn World.line(self, bug: Bug) -> Line? {
 }
 
 fn World.is_fading(self, seen: [Burst], first_day: Int) -> Bool {
-  if @sessions(@today) == 0 { return false }
+  if @sessions(@today) == 0 or not @bursts.any(burst => burst.day == @today) { return false }
   no_user = seen.count(burst => burst.day == @today and burst.users().has(0))
   hit_today = people(seen, @today) + no_user
   var users = 0, sessions = 0, worst_rate = 0, has_doubled = false
