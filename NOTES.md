@@ -13,7 +13,6 @@
 - **Should a script that no table covers, such as another site's, be left out of a trace?** Here it
   isn't, unless framework.txt matches it, since it may be all that tells two bugs apart. So such a bug
   is a new group in each release, and its return in a later one isn't marked. There's a warning.
-- **May a bug fade on a day whose reports haven't arrived?** Here it may, with a warning if there are none.
 - **Is a helper that's on a stack twice a recursion?** Here it is, so `assert, guard, saveDisk, guard`
   and `assert, guard, deleteUser, guard` are one group. Keeping what lies between would tell them apart,
   but would split a bug in a tree walk by the tree's shape.
@@ -38,6 +37,7 @@
 8. A bug that has picked up is never marked as fading.
 9. Taking the user off any of the chosen day's reports never turns a group that isn't fading into one
    that is.
+10. Nothing is fading on a day with no reports at all.
 
 ## Other rules
 - The message and the error's type don't affect the group, since browsers word them differently. Nor

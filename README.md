@@ -39,6 +39,9 @@ empty user** counts as one more person. It doesn't on earlier days, in the users
 printed, or in the ranking's order. So one signed-out person who sends many reports can keep a bug from
 fading.
 
+On **a day with no reports at all,** every group is quiet, and there's a warning. Once any group has a
+report that day, one with none can fade, even if the rest of the day's reports are still to arrive.
+
 To see one group's trace, another day, or JSON:
 
     tmp/error-groups show example 5ca82d8e5fd3669b
@@ -120,6 +123,7 @@ Proved of each entry in the ranking, and of the one that `show` finds, from the 
 - It's never fading if it has picked up. Here and above, each of that day's reports with no user counts
   as a person. Reading an empty user as none is only tested.
 - If it isn't fading, it still isn't once the user is taken off any of its reports that day.
+- It's quiet if no group has a report that day.
 
 Also proved:
 - Adding a report counts it once in the group for its trace, and changes no other group.

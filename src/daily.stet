@@ -73,11 +73,6 @@ spec fn History.reports_that_day(self) -> Int {
   @groups.by_signature.entry_list().sum(each => each.value.reports_on(@day))
 }
 
-// Until it has, nothing can be said of how a bug is doing.
-spec fn History.has_heard_that_day(self) -> Bool {
-  any _, group in @groups.by_signature { group.added.any(report => report.day() == @day) }
-}
-
 // Whether an entry says what the reports in its own group show.
 spec fn History.describes(self, entry: Entry) -> Bool {
   @groups.by_signature.get(entry.signature) is some(group)
@@ -85,7 +80,7 @@ spec fn History.describes(self, entry: Entry) -> Bool {
     and @marks_returns(entry, group.added)
     and @marks_new(entry, group.added)
     and @marks_fading(entry, group)
-    and (@has_heard_that_day() or entry.status is :quiet)
+    and (@groups.were_sent_any(@day) or entry.status is :quiet)
     and @names_first_release(entry, group.added)
     and @names_newest_fix(entry)
 }
@@ -106,7 +101,7 @@ spec fn History.marks_new(self, entry: Entry, reports: [Report]) -> Bool {
 spec fn History.marks_fading(self, entry: Entry, group: Group) -> Bool {
   match entry.status {
     :fading => has_dropped(group, @day, @sessions) and not has_picked_up(group, @day, @sessions)
-    :ongoing | :quiet => not entry.trend.is_fading()
+    :ongoing | :quiet => not (entry.trend.is_fading() and @groups.were_sent_any(@day))
     :returning | :new => true
   }
 }
@@ -158,7 +153,9 @@ pub fn History.find(self, id: Str) -> Entry? {
   }
 
   for signature, group in @groups.by_signature {
-    if signature.id() == id { return @entry(signature, group) }
+    if signature.id() == id {
+      return @entry(signature, group, @groups.has_reports_on(@day))
+    }
   }
 
   none
@@ -170,11 +167,13 @@ fn History.entries(self) -> List<Entry> {
   claim every entry in result { entry.id == entry.signature.id() }
   claim result.map(entry => entry.signature) == @groups.by_signature.keys()
 
-  @groups.by_signature.map((signature, group) => @entry(signature, group))
+  day_has_reports = @groups.has_reports_on(@day)
+  @groups.by_signature.map((signature, group) => @entry(signature, group, day_has_reports))
 }
 
-fn History.entry(self, signature: Signature, group: Group) -> Entry {
+fn History.entry(self, signature: Signature, group: Group, day_has_reports: Bool) -> Entry {
   proved require not group.added.is_empty()
+  proved require day_has_reports == @groups.were_sent_any(@day)
 
   claim result.signature == signature and result.id == signature.id()
   claim @counts(result, group.added)
@@ -204,7 +203,7 @@ fn History.entry(self, signature: Signature, group: Group) -> Entry {
   Entry {
     id,
     signature,
-    status: Status.of(group, @day, trend, releases, fixes),
+    status: Status.of(group, @day, day_has_reports, trend, releases, fixes),
     users: group.users_on(@day),
     reports: group.reports_on(@day),
     trend,
@@ -228,8 +227,9 @@ pub fn losing_users_never_fades(
 
   claim result
 
-  with_users = history.entry(signature, group)
-  without = history.entry(signature, stripped)
+  day_has_reports = history.groups.has_reports_on(history.day)
+  with_users = history.entry(signature, group, day_has_reports)
+  without = history.entry(signature, stripped, day_has_reports)
   proof fades_with_users_too(group, stripped, history.day, history.sessions)
   with_users.status is :fading or without.status is not :fading
 }
@@ -241,9 +241,7 @@ pub fn History.warnings(self) -> List<Text> {
     warnings.push("sessions.csv has no sessions for {@day}, so there are no rates for it")
   }
 
-  if @groups.by_signature.all((_, group) => group.reports_on(@day) == 0) {
-    warnings.push("there are no reports for {@day}")
-  }
+  if not @groups.has_reports_on(@day) { warnings.push("there are no reports for {@day}") }
 
   ids = Set.of(@groups.by_signature.map((signature, _) => signature.id()))
   unmatched = @fixes.group_ids().filter(id => not ids.has(id))

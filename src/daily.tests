@@ -26,8 +26,13 @@ test "people count for more than reports, which break ties" {
 
 test "a group with no reports that day is listed only if it's fading" {
   gone = ["ann", "bob", "cy"].map(user => report_on(4, user, message: "gone"))
-  daily = daily_after(gone + [report_on(4, "ann", message: "once")])
-  expect daily.ranking is [Entry { message: "gone", status: :fading, users: 0, .. }]
+  earlier = gone + [report_on(4, "ann", message: "once")]
+  expect daily_after(earlier).ranking.is_empty()
+
+  // Any report at all shows that the day's have begun to arrive.
+  daily = daily_after(earlier + [report_on(5, none, each("r1", "unlisted"), "other")])
+  expect daily.ranking
+    is [Entry { message: "other", .. }, Entry { message: "gone", status: :fading, users: 0, .. }]
 }
 
 test "the first release is the oldest, even if a newer one reported first" {

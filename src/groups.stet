@@ -167,6 +167,16 @@ pub spec fn Groups.reports_of(self, signature: Signature) -> [Report] {
   if @by_signature.get(signature) is some(group) { group.added } else { [] }
 }
 
+pub fn Groups.has_reports_on(self, day: Date) -> Bool {
+  claim result == @were_sent_any(day)
+
+  @by_signature.any((_, group) => group.reports_on(day) > 0)
+}
+
+pub spec fn Groups.were_sent_any(self, day: Date) -> Bool {
+  any _, group in @by_signature { group.added.any(report => report.day() == day) }
+}
+
 // A person who is in several groups counts once here too.
 pub fn Groups.users_on(self, day: Date) -> Size {
   var users = Set<Text>()

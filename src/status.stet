@@ -10,6 +10,7 @@ pub type Status = returning | new | fading | ongoing | quiet
 pub fn Status.of(
   group: Group,
   day: Date,
+  day_has_reports: Bool,  // in any group
   trend: Trend,
   releases: [Release],
   fixes: [Release],
@@ -43,7 +44,7 @@ pub fn Status.of(
   }
 
   if time.date(group.first_seen) == day { return :new }
-  if trend.is_fading() { return :fading }
+  if day_has_reports and trend.is_fading() { return :fading }
   if group.reports_on(day) > 0 { :ongoing } else { :quiet }
 }
 

@@ -6,7 +6,14 @@ const no_trend = Trend { today: none, today_at_most: none, before: none, after_w
 // Gives the status on January 5. Each report is a day and a release's number.
 fn status_after(reports: [(Int, Int)], fixes: [Int], trend: Trend = no_trend) -> Status {
   group = group_of(reports.map(((day, number)) => report_on(day, "ann", "r{number}")))
-  Status.of(group, january(5), trend, [1, 2, 3].map(release), fixes.map(release))
+  Status.of(
+    group,
+    january(5),
+    day_has_reports: true,
+    trend,
+    [1, 2, 3].map(release),
+    fixes.map(release),
+  )
 }
 
 test "a group is new only on its first day" {
