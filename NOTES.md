@@ -1,29 +1,7 @@
 # Notes
 
 ## Open questions
-- **What makes one release older than another?** The spec doesn't say. Here it's the time in
-  releases.csv, so releases form one line. A hotfix of an old branch that ships after a fix is taken
-  to contain that fix.
-- **Where do fixes come from?** The spec speaks of fixes but doesn't list them as an input. Here
-  they're recorded by hand in fixes.csv, and a bug with no recorded fix is never "returning", however
-  long it was quiet.
-- **Should a stack that the browser cut short match the whole one?** Here it doesn't, unless the
-  error is a stack overflow, since a few shared frames don't show that two errors are one bug. Chrome
-  keeps 10 frames unless the console raises `Error.stackTraceLimit`.
-- **Should a script that no table covers, such as another site's, be left out of a trace?** Here it
-  isn't, unless framework.txt matches it, since it may be all that tells two bugs apart. So such a bug
-  is a new group in each release, and its return in a later one isn't marked. There's a warning.
-- **Is a helper that's on a stack twice a recursion?** Here it is, so `assert, guard, saveDisk, guard`
-  and `assert, guard, deleteUser, guard` are one group. Keeping what lies between would tell them apart,
-  but would split a bug in a tree walk by the tree's shape.
-- **Should a recursion through the function that threw always be one group?** Here `list, walk, list,
-  object, walk` isn't grouped with `list, walk`. It also reduces to `list, object, walk`, so joining
-  them all would merge traces that have no recursion.
-- **Should a table's `app.js` match any site's or folder's app.js?** Here it does, so another site's
-  script, or another release's that a page still loads, can get this table's names. Requiring whole URLs
-  would prevent that, but would need rows for each host that serves the console.
-- **Should the callers beyond an `await` be part of a trace?** Here they are, so a browser that leaves
-  them out makes another group. Dropping them would merge bugs that fail in one shared request helper.
+None.
 
 ## Rules that must always hold
 1. Every report is counted in exactly one group.

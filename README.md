@@ -64,6 +64,10 @@ CSV file begins with its column names. Times are RFC 3339, and days are in UTC.
 | `fixes.csv` (optional) | `group,release`: a group's id, and a release that fixed it. If it returns and you fix it again, add a row. |
 | `framework.txt` (optional) | A pattern on each line, in place of the default `*node_modules/*`. It's matched with the whole of a frame's source, or if it's untranslated, of its URL without a query or fragment. Changing these can change groups' ids. |
 
+A release's age is its time in releases.csv, so releases form one line. A hotfix of an old branch that
+ships after a fix is taken to contain that fix. Fixes are recorded by hand in fixes.csv, and a bug with
+none there is never "returning", however long it was quiet.
+
 In a table of symbols, `script` is the script's URL, or what follows any of its slashes. A query or
 fragment is ignored. Positions count from 1, and include both ends. Functions may nest, and the
 innermost wins. A function is known by its name and source, so give anonymous ones different names,
@@ -78,10 +82,11 @@ Reports are one group if the same functions are left on their stacks, whatever t
 framework frames or depth of recursion. That rule stops in these cases. Each extra group has its own
 id, people and fixes, so the bug may rank too low, or come back as "new" and not as "returning".
 
-- **A script that no table covers,** such as another site's. Its frames only match the same position in
-  the same release, so a bug with one on its stack is a new group in each release. If its URL varies,
-  as a `blob:` or a page's own does, it's a group for each URL. A warning names such scripts. Add them
-  to the tables, or their URLs to framework.txt. That file replaces the default pattern, so put
+- **A script that no table covers,** such as another site's. Its frames are kept, since they may be all
+  that tells two bugs apart. They only match the same position in the same release, so a bug with one on
+  its stack is a new group in each release, and its return in a later one isn't marked. If its URL
+  varies, as a `blob:` or a page's own does, it's a group for each URL. A warning names such scripts. Add
+  them to the tables, or their URLs to framework.txt. That file replaces the default pattern, so put
   `*node_modules/*` in it too.
 - **A stack that the browser cut short.** Chrome keeps 10 frames, counting the framework's and each
   level of a recursion. If that loses one of the console's own callers, the report doesn't match the
@@ -90,7 +95,8 @@ id, people and fixes, so the bug may rank too low, or come back as "new" and not
   the calls in which the stack ran out can pass for part of it if they fill over a quarter of them. A
   cycle that's all the framework's is only seen if none of the console's frames is on the stack.
 - **A recursion that also passes through the function that threw,** or another between it and the
-  recursion. Different routes through that recursion can leave different traces.
+  recursion. Different routes through that recursion can leave different traces, so `list, walk, list,
+  object, walk` isn't grouped with `list, walk`.
 - **Callers beyond an `await`.** They're kept, so a stack without them doesn't match one that has them.
 - **A stack that's all framework frames.** They're kept, so they have to match.
 - **A message that quotes another error's stack, if the report doesn't have it whole.** Chrome puts the
@@ -102,11 +108,12 @@ id, people and fixes, so the bug may rank too low, or come back as "new" and not
 Their people are added together, and one of them can mark the other as returning.
 
 - **They throw in the same function, with the same callers.** The message and the position don't count.
-- **They differ only between two calls of one helper,** which looks like recursion. Add the helper's
-  source to framework.txt.
+- **They differ only between two calls of one helper,** which looks like recursion, as `assert, guard,
+  saveDisk, guard` and `assert, guard, deleteUser, guard` do. Add the helper's source to framework.txt.
 - **They differ only in the framework's frames,** and the stack has another frame, even one of another
   site's script. Add that script's URL to framework.txt.
 - **Another script has the same name as one in the table,** and is translated as if it were that one.
+  A table's `app.js` matches any site's or folder's, even another release's that a page still loads.
   Name scripts by their whole URLs.
 
 ## What's proved, and what's tested
