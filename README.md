@@ -102,6 +102,12 @@ id, people and fixes, so the bug may rank too low, or come back as "new" and not
 - **A message that quotes another error's stack, if the report doesn't have it whole.** Chrome puts the
   message in `error.stack`, and only the report's `message` shows where it ends. If that's missing, cut
   or reworded, the quoted frames join the trace there, and not in other browsers.
+- **A message that's just the first lines of its own stack,** in Chrome. The frames in those lines are
+  taken for a part of the message, and left out of the trace. So the report may even join the group of a
+  bug in its caller. Send the error's own message.
+- **A Safari frame with no name, whose URL has `@https://` in it,** or an @ before another scheme. What's
+  before the @ is taken for a name, and only the rest for the URL. So a table or a pattern that gives the
+  whole URL misses it, and untranslated, it doesn't match the same frame from another browser.
 
 ## When different bugs are one group
 
@@ -110,6 +116,9 @@ Their people are added together, and one of them can mark the other as returning
 - **They throw in the same function, with the same callers.** The message and the position don't count.
 - **They differ only between two calls of one helper,** which looks like recursion, as `assert, guard,
   saveDisk, guard` and `assert, guard, deleteUser, guard` do. Add the helper's source to framework.txt.
+- **One is a stack overflow whose nine-frame cycle looks like the other's shorter one,** in Chrome's ten
+  frames. If the outer eight only repeat the shorter cycle, as in `a, b, a, a, a, a, a, a, a, a`, the
+  report goes in that one's group. The bug's other reports may not. Raise `Error.stackTraceLimit`.
 - **They differ only in the framework's frames,** and the stack has another frame, even one of another
   site's script. Add that script's URL to framework.txt.
 - **Another script has the same name as one in the table,** and is translated as if it were that one.

@@ -85,6 +85,12 @@ test "a report whose message repeats its own stack keeps its frames" {
   expect sign_stack(table_of("r1", "a"), text, message) == :calls(own_frames("a"))
 }
 
+test "a message that's just the first lines of its own stack loses those frames" {
+  text = chrome_stack("Error: offline", [10, 20])
+  message = chrome_stack("Error: offline", [10])
+  expect sign_stack(table_of("r1", "ab"), text, message) == :calls(own_frames("b"))
+}
+
 test "the same position in two releases isn't taken for the same code" {
   expect sign(table_of("r1", "ab"), [10]) != sign(table_of("r2", "ba"), [10])
   expect sign(Table.empty("r1"), [10]) != sign(Table.empty("r2"), [10])
@@ -175,6 +181,14 @@ test "a cycle that has a shorter one inside it is still found whole" {
     expect sign(table_of("r1", "abc"), columns, chrome_overflow)
       == :stack_overflow(own_frames(if cycle.has('c') { "abc" } else { "ab" }))
   }
+}
+
+test "in ten frames, a cycle of nine can pass for a shorter one" {
+  r1 = table_of("r1", "ab")
+  columns = List.filled_by(100, at => if at % 9 == 1 { 20 } else { 10 })
+  expect sign(r1, columns[..10], chrome_overflow) == :stack_overflow(own_frames("a"))
+  expect sign(r1, columns[1..11], chrome_overflow) == :stack_overflow(own_frames("ab"))
+  expect sign(r1, columns, chrome_overflow) == :stack_overflow(own_frames("ab"))
 }
 
 test "only a browser's own words make an error a stack overflow" {

@@ -62,6 +62,11 @@ test "no name changes where a frame is, in any browser" {
   }
 }
 
+test "a nameless Safari frame whose URL has an @ before a scheme is read from there" {
+  expect places(["https://proxy.example/@https://c.example/a.js:3:4"])
+    == ["https://c.example/a.js 3 4"]
+}
+
 test "a message that looks like a frame isn't one" {
   expect places(["Error: no mail for ann@host:10:30", "    at f (a.js:1:2)"]) == ["a.js 1 2"]
   expect places(["Error: the job failed", "at 10:30:00", "    at f (a.js:1:2)"]) == ["a.js 1 2"]
