@@ -136,9 +136,10 @@ Proved of each entry in the ranking, and of the one that `show` finds, from the 
   that's older.
 - It's only fading if one of the seven days before had a higher rate than that day would have with one
   more person hit. The drop's thresholds, and that one which meets them is marked, are only tested.
-- It's never fading if it has picked up. Here and above, each of that day's reports with no user counts
-  as a person. Reading an empty user as none is only tested.
-- If it isn't fading, it still isn't once the user is taken off any of its reports that day.
+- It's never fading if it has picked up. In this rule and the last, each of that day's reports with no
+  user counts as a person. Reading an empty user as none is only tested.
+- If it isn't fading, it still isn't once the user is taken off any of its reports that day. That those
+  reports stay in the same group is only tested.
 - It's quiet if no group has a report that day.
 
 Also proved:
@@ -162,6 +163,6 @@ Also proved:
 
 These proofs start from the reports, stacks and rows as they were read, and stop at the entries. All
 else is only tested, including reading the folder and the stacks, which day a report falls on, looking
-up a day's sessions, the day's total of people, the order of ties, the warnings and the printing. One
-test compares whole rankings with a model that knows each error's true bug. The Firefox and Safari
+up a day's sessions, the day's total of people, the order of ties, the warnings and the printing. Two
+tests compare whole rankings with a model that knows each error's true bug. The Firefox and Safari
 stacks in the tests are written by hand, and so are Chrome's odd names, quoted stacks and overflows.
