@@ -16,6 +16,11 @@ None.
 9. Taking the user off any of the chosen day's reports never turns a group that isn't fading into one
    that is.
 10. Nothing is fading on a day with no reports at all.
+11. Merging loses no report and counts none twice, and a person counts once in a merged group.
+12. Groups that merges.csv doesn't name keep their ids, counts and statuses.
+13. An error from a release older than any member's fix never marks the merged group as returning.
+14. Adding any of the suggested rows to merges.csv leaves it valid. Once all are added, nothing more is
+    suggested for that day.
 
 ## Other rules
 - The message and the error's type don't affect the group, since browsers word them differently. Nor
@@ -41,7 +46,14 @@ None.
 - The usual rate leaves out days before the group's first report, and days with no sessions. On a day
   with no sessions, nothing is fading.
 - A group's message is that of its earliest report.
-- A group's id depends only on what it's grouped by, and mustn't change between versions.
+- A trace's id depends only on what it's grouped by, and mustn't change between versions. A merged group
+  has the id at the end of its chain.
+- The warning for merges.csv lists each id, in either column, that has no reports of its own.
+- Merging doesn't silence the warning about scripts that no table covers, since the next release will
+  split the bug again. It goes by the members with reports that day, and counts a merged group once.
+- An outline leaves out untranslated frames wherever they are. Its frames match by name and source.
+- A stack overflow in which no cycle is found has an ordinary trace, and so it can have an outline.
+- A tie for an outline's owner goes by the merged groups' ids, and not by their members'.
 - These stop the run: two releases with one name or time, a slash in a release's name, a day listed
   twice, a fix in an unlisted release, rows of a table that cross or have the same span, and two scripts
   in a table that differ only in their query or fragment.
