@@ -1,13 +1,9 @@
 // The releases in which people say that they fixed each group.
 import csv
 import ./releases { Release, Releases }
-import ./signature { id_size }
+import ./signature { GroupId }
 
 pub type Fixes { by_group: Map<Text, List<Release>> }
-
-type GroupId = Text
-  where it.size == id_size and it.bytes.all(byte => byte is '0'..='9' | 'a'..='f'),
-    "must be a group's id, as the report prints it"
 
 data Row { group: GroupId, release: Text }
 

@@ -6,6 +6,7 @@ import ./daily { History }
 import ./fixes { Fixes }
 import ./framework { Framework }
 import ./groups { Groups }
+import ./merges { Merges }
 import ./releases { Releases }
 import ./reports { Report }
 import ./sessions { Sessions }
@@ -22,6 +23,7 @@ pub data Loaded { history: History, warnings: List<Text>, has_skipped_input: Boo
 pub fn load(folder: Path, chosen_day: Date?) -> Loaded {
   releases = parse_file(folder, "releases.csv", none, text => Releases.parse(text))
   sessions = parse_file(folder, "sessions.csv", none, text => Sessions.parse(text))
+  _ = parse_file(folder, "merges.csv", merges.empty_file, text => Merges.parse(text))
   recorded = parse_file(folder, "fixes.csv", fixes.empty_file, text => Fixes.parse(text, releases))
   patterns = read_optional("{folder}/framework.txt") else framework.default_patterns
   day = chosen_day

@@ -397,7 +397,7 @@ test "either kind of skipped input gives exit code 1, and a hidden file doesn't"
 }
 
 test "an optional file that can't be read isn't taken for a missing one" with scenarios {
-  name = each("fixes.csv", "framework.txt", "symbols/r1.csv")
+  name = each("fixes.csv", "merges.csv", "framework.txt", "symbols/r1.csv")
   with_folder(two_bugs(), () => {
     write_file("in/{name}", [u8(0xff)])
     expect run_command("report in") == refusal("in/{name}: it isn't UTF-8 text")
@@ -571,5 +571,64 @@ test "a reader that goes away ends the tool with 141" with scenarios {
     process = start_command("report in")
     process.close_output()
     expect process.wait_for_exit(1m) == 141
+  })
+}
+
+// In the tests of merging, each release has these functions on lines 1 to 8 of app.js.
+const console_functions =
+  "readPolicy walkFolders PolicyPage onRoute formatSize formatBytes DiskRow BucketRow"
+
+// Each id is named for the lines in its trace.
+const id_1 = "d10437b6ecf9ecaa"
+const id_12 = "6a9b35f7ef531809"
+const id_123 = "2153b25d15e2fbb6"
+
+// There are 1,000 sessions a day, from January 1 to `last_day`.
+fn with_console(last_day: Int, reports: [Text], scene: fn()) {
+  var totals = "date,sessions\n", rows = ""
+  for day in 1..=last_day { totals.add("{january(day)},1000\n") }
+  for at, name in console_functions.words().list() {
+    rows.add("app.js,{at + 1},1,{at + 1},80,{name},src/a.ts\n")
+  }
+
+  with_folder(reports, () => {
+    write_file("in/sessions.csv", totals)
+    for release in 1..=3 {
+      write_file("in/symbols/r{release}.csv", symbols_header + rows)
+    }
+
+    scene()
+  })
+}
+
+// Each digit in `calls` is a line of app.js, and an x is another site's script.
+fn sent(day: Int, release: Str, user: Str, calls: Str, message: Str = "Oops") -> Text {
+  frames = calls.bytes.map(call => match call {
+    'x' => "    at t (https://cdn.other.example/rum.js:1:500)"
+    else => "    at t (https://c.example/app.js:{Char(call)}:5)"
+  })
+
+  stack = "Error\n{frames.join("\n")}"
+  json.encode(Report { time: january(day).start_of_day() + 12h, release, user, message, stack })
+}
+
+fn merges_file(rows: [(Str, Str)]) -> Text {
+  "group,into\n{rows.map(((group, into)) => "{group},{into}\n").join("")}"
+}
+
+test "a mistake in merges.csv stops the run" with scenarios {
+  command = each("report in", "show in d10437b6ecf9ecaa")
+  reports = [sent(1, "r1", "a", "1"), sent(1, "r1", "b", "12"), sent(1, "r1", "c", "123")]
+  with_console(1, reports, () => {
+    write_file("in/merges.csv", merges_file([(id_1, id_12), (id_12, id_123), (id_123, id_1)]))
+    expect run_command(command) == refusal("merges.csv: {id_1} is in a loop of merges")
+
+    write_file("in/merges.csv", merges_file([(id_1, id_12), (id_1, id_123)]))
+    expect run_command(command)
+      == refusal("merges.csv: {id_1} is merged into both {id_12} and {id_123}")
+
+    write_file("in/merges.csv", merges_file([(id_1, "6a9b")]))
+    expect run_command(command)
+      == refusal("merges.csv: into: must be a group's id, as the report prints it, on line 2")
   })
 }

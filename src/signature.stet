@@ -134,7 +134,11 @@ fn without_ids(message: Str) -> Text {
     .join(" ")
 }
 
-pub const id_size = 16
+const id_size = 16
+
+pub type GroupId = Text
+  where it.size == id_size and it.bytes.all(byte => byte is '0'..='9' | 'a'..='f'),
+    "must be a group's id, as the report prints it"
 
 // People record fixes by this id, so it has to stay the same from one version of this program to
 // the next. Renaming a case or a field inside a Signature would change it.

@@ -34,7 +34,7 @@ fi
 
 # An optional file that's there but can't be read is never taken for a missing one.
 mkdir in/symbols
-for name in fixes.csv framework.txt symbols/r1.csv; do
+for name in fixes.csv merges.csv framework.txt symbols/r1.csv; do
   for make in 'ln -s moved' "ln -s ${name#*/}" mkdir; do
     $make "in/$name"
     expect_exit 2 "$PROGRAM" report in
