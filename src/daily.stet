@@ -39,22 +39,22 @@ pub fn History.daily(self) -> Daily {
 
   // Each line is about its own group, and has the id that people record its fixes by.
   claim every entry in result.ranking { @describes(entry) }
-  claim every entry in result.ranking { entry.id == entry.signature.id() }
+  claim every entry in result.ranking { entry.id == @group_of(entry.signature.id()) }
 
   // Errors from releases older than a fix never mark the bug as having returned.
   claim every entry in result.ranking {
     every fix in @fixes.of(entry.id) {
-      if @only_came_from_before(fix, entry.signature) { entry.status is not :returning }
+      if @only_came_from_before(fix, entry.id) { entry.status is not :returning }
     }
   }
 
   // No group is listed twice, and none with a report that day is left out.
   claim every j in 0..result.ranking.size {
-    every i in 0..j { result.ranking[i].signature != result.ranking[j].signature }
+    every i in 0..j { result.ranking[i].id != result.ranking[j].id }
   }
 
-  claim every signature, group in @groups.by_signature {
-    if group.reports_on(@day) > 0 { result.ranking.any(entry => entry.signature == signature) }
+  claim every id, group in @groups.by_id {
+    if group.reports_on(@day) > 0 { result.ranking.any(entry => entry.id == id) }
   }
 
   var ranking = @entries()
@@ -70,12 +70,12 @@ pub fn History.daily(self) -> Daily {
 }
 
 spec fn History.reports_that_day(self) -> Int {
-  @groups.by_signature.entry_list().sum(each => each.value.reports_on(@day))
+  @groups.by_id.entry_list().sum(each => each.value.reports_on(@day))
 }
 
 // Whether an entry says what the reports in its own group show.
 spec fn History.describes(self, entry: Entry) -> Bool {
-  @groups.by_signature.get(entry.signature) is some(group)
+  @groups.by_id.get(entry.id) is some(group)
     and @counts(entry, group.added)
     and @marks_returns(entry, group.added)
     and @marks_new(entry, group.added)
@@ -127,8 +127,8 @@ spec fn History.marks_returns(self, entry: Entry, reports: [Report]) -> Bool {
     })
 }
 
-spec fn History.only_came_from_before(self, fix: Release, signature: Signature) -> Bool {
-  every report in @groups.reports_of(signature) {
+spec fn History.only_came_from_before(self, fix: Release, id: Str) -> Bool {
+  every report in @groups.reports_of(id) {
     if report.day() == @day and @releases.get(report.release) is some(release) {
       release.released_at < fix.released_at
     }
@@ -143,39 +143,37 @@ spec fn History.names_newest_fix(self, entry: Entry) -> Bool {
   }
 }
 
-pub fn History.find(self, id: Str) -> Entry? {
+fn History.group_of(self, member_id: Str) -> Str { @groups.merges.group_of(member_id) }
+
+pub fn History.find(self, member_id: Str) -> Entry? {
   claim if result is some(entry) {
-    @describes(entry) and entry.id == id and entry.signature.id() == id
+    @describes(entry)
+      and entry.id == @group_of(member_id)
+      and entry.id == @group_of(entry.signature.id())
   }
 
-  claim if result is none {
-    every signature, _ in @groups.by_signature { signature.id() != id }
-  }
+  claim if result is none { @groups.reports_of(@group_of(member_id)).is_empty() }
 
-  for signature, group in @groups.by_signature {
-    if signature.id() == id {
-      return @entry(signature, group, @groups.has_reports_on(@day))
-    }
-  }
-
-  none
+  id = @group_of(member_id)
+  group = try @groups.by_id.get(id)
+  @entry(id, group, @groups.has_reports_on(@day))
 }
 
 fn History.entries(self) -> List<Entry> {
   claim result.sum(entry => entry.reports) == @reports_that_day()
   claim every entry in result { @describes(entry) }
-  claim every entry in result { entry.id == entry.signature.id() }
-  claim result.map(entry => entry.signature) == @groups.by_signature.keys()
+  claim every entry in result { entry.id == @group_of(entry.signature.id()) }
+  claim result.map(entry => entry.id) == @groups.by_id.keys()
 
   day_has_reports = @groups.has_reports_on(@day)
-  @groups.by_signature.map((signature, group) => @entry(signature, group, day_has_reports))
+  @groups.by_id.map((id, group) => @entry(id, group, day_has_reports))
 }
 
-fn History.entry(self, signature: Signature, group: Group, day_has_reports: Bool) -> Entry {
+fn History.entry(self, id: Str, group: Group, day_has_reports: Bool) -> Entry {
   proved require not group.added.is_empty()
   proved require day_has_reports == @groups.were_sent_any(@day)
 
-  claim result.signature == signature and result.id == signature.id()
+  claim result.id == id and @group_of(result.signature.id()) == id
   claim @counts(result, group.added)
   claim @marks_returns(result, group.added)
   claim @marks_new(result, group.added)
@@ -183,7 +181,6 @@ fn History.entry(self, signature: Signature, group: Group, day_has_reports: Bool
   claim @names_first_release(result, group.added)
   claim @names_newest_fix(result)
 
-  id = signature.id()
   fixes = @fixes.of(id)
   release_names = group.releases()
   releases = @releases.oldest_first(release_names)
@@ -202,7 +199,7 @@ fn History.entry(self, signature: Signature, group: Group, day_has_reports: Bool
     releases.first()?.name else release_names.keys().min() else panic("a group has a report")
   Entry {
     id,
-    signature,
+    signature: @groups.signature_of(id),
     status: Status.of(group, @day, day_has_reports, trend, releases, fixes),
     users: group.users_on(@day),
     reports: group.reports_on(@day),
@@ -216,20 +213,15 @@ fn History.entry(self, signature: Signature, group: Group, day_has_reports: Bool
 
 // Taking the user off any of the day's reports never makes a group fade.
 // Nothing calls this: it's here for its claim, which is about two calls that both return.
-pub fn losing_users_never_fades(
-  history: History,
-  signature: Signature,
-  group: Group,
-  stripped: Group,
-) -> Bool {
+pub fn losing_users_never_fades(history: History, id: Str, group: Group, stripped: Group) -> Bool {
   proved require not group.added.is_empty()
   proved require has_lost_users(history.day, group.added, stripped.added)
 
   claim result
 
   day_has_reports = history.groups.has_reports_on(history.day)
-  with_users = history.entry(signature, group, day_has_reports)
-  without = history.entry(signature, stripped, day_has_reports)
+  with_users = history.entry(id, group, day_has_reports)
+  without = history.entry(id, stripped, day_has_reports)
   proof fades_with_users_too(group, stripped, history.day, history.sessions)
   with_users.status is :fading or without.status is not :fading
 }
@@ -243,10 +235,15 @@ pub fn History.warnings(self) -> List<Text> {
 
   if not @groups.has_reports_on(@day) { warnings.push("there are no reports for {@day}") }
 
-  ids = Set.of(@groups.by_signature.map((signature, _) => signature.id()))
-  unmatched = @fixes.group_ids().filter(id => not ids.has(id))
+  unmatched = @fixes.ids().filter(id => not @groups.by_id.has(@group_of(id)))
   if not unmatched.is_empty() {
     warnings.push("fixes.csv names groups that have no reports: {unmatched.join(", ")}")
+  }
+
+  member_ids = Set.of(@groups.members.map((_, member) => member.id))
+  unseen = @groups.merges.ids().filter(id => not member_ids.has(id))
+  if not unseen.is_empty() {
+    warnings.push("merges.csv names ids that have no reports: {unseen.join(", ")}")
   }
 
   warnings

@@ -9,7 +9,7 @@ fn daily_after(reports: [Report]) -> Daily {
     day: january(5),
     groups,
     releases: three_releases(),
-    fixes: Fixes.parse(fixes.empty_file, three_releases()),
+    fixes: Fixes.parse(fixes.empty_file, three_releases(), groups.merges),
     sessions: Sessions.parse("date,sessions\n2027-01-04,100\n2027-01-05,100"),
   }
 

@@ -1,6 +1,8 @@
 import ./samples { release, three_releases }
 
-fn fixes_of(rows: Str) -> Fixes { Fixes.parse("{empty_file}\n{rows}", three_releases()) }
+fn fixes_of(rows: Str) -> Fixes {
+  Fixes.parse("{empty_file}\n{rows}", three_releases(), Merges())
+}
 
 test "a group can be fixed more than once" {
   fixes = fixes_of("0123456789abcdef,r3\n0123456789abcdef,r1")

@@ -23,14 +23,21 @@ pub data Loaded { history: History, warnings: List<Text>, has_skipped_input: Boo
 pub fn load(folder: Path, chosen_day: Date?) -> Loaded {
   releases = parse_file(folder, "releases.csv", none, text => Releases.parse(text))
   sessions = parse_file(folder, "sessions.csv", none, text => Sessions.parse(text))
-  _ = parse_file(folder, "merges.csv", merges.empty_file, text => Merges.parse(text))
-  recorded = parse_file(folder, "fixes.csv", fixes.empty_file, text => Fixes.parse(text, releases))
+  merged = parse_file(folder, "merges.csv", merges.empty_file, text => Merges.parse(text))
+  recorded =
+    parse_file(folder, "fixes.csv", fixes.empty_file, text => Fixes.parse(text, releases, merged))
   patterns = read_optional("{folder}/framework.txt") else framework.default_patterns
   day = chosen_day
     else sessions.last_day()
     else fail BadInput { message: "sessions.csv has no days, so choose one with --day" }
 
-  var loader = Loader { day, releases, framework: Framework.parse(patterns) }
+  var loader = Loader {
+    day,
+    releases,
+    framework: Framework.parse(patterns),
+    groups: Groups(merged),
+  }
+
   for name in io.list_names("{folder}/reports") { loader.read_reports(folder, name) }
   Loaded {
     warnings: loader.warnings + loader.unlisted_warning() + loader.uncovered_warning(),
@@ -63,7 +70,7 @@ type Loader {
   framework: Framework,
   tables: Map<Text, Table> = Map(),         // Each is read when a report first needs it.
   releases_with_tables: Set<Text> = Set(),  // The rest of `tables` are empty stand-ins.
-  groups: Groups = Groups(),
+  groups: Groups,
   warnings: List<Text> = [],
   has_skipped_input: Bool = false,
 }
@@ -133,16 +140,16 @@ fn Loader.unlisted_warning(self) -> List<Text> {
 // Such a group looks new in each release, even if it's a fixed bug that has returned. A release
 // with no table at all has its own warning.
 fn Loader.uncovered_warning(self) -> List<Text> {
-  var scripts = Set<Text>(), group_count = 0
-  for signature, group in @groups.by_signature {
-    if group.reports_on(@day) == 0 { continue }
+  var scripts = Set<Text>(), group_ids = Set<Text>()
+  for signature, member in @groups.members {
+    if time.date(member.last_seen) != @day { continue }
     uncovered = signature.untranslated_scripts(@releases_with_tables)
-    if not uncovered.is_empty() { group_count += 1 }
+    if not uncovered.is_empty() { group_ids.add(member.group_id) }
     scripts.extend(uncovered)
   }
 
-  if group_count == 0 { return [] }
-  problem = "{group_count.with_noun("group", "groups")} can't be matched across releases"
+  if group_ids.is_empty() { return [] }
+  problem = "{group_ids.size.with_noun("group", "groups")} can't be matched across releases"
   ["{problem}, since the tables lack positions in {first_few(scripts.keys())}"]
 }
 

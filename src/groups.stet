@@ -1,5 +1,6 @@
-// Counts reports and people for each signature. The order of the reports makes no difference.
+// Counts reports and people for each group. The order of the reports makes no difference.
 import time { Date }
+import ./merges { Merges }
 import ./reports { Report }
 import ./signature { Signature }
 
@@ -15,6 +16,7 @@ pub type Group {
   pub readonly first_seen: Moment,
   pub readonly first_message: Text,
   days: Map<Date, Activity> = Map(),
+  member_positions: List<Size> = [],  // in `Groups.members`
   pub readonly added: ProofOnly<List<Report>> = proof_only([]),
 }
   // What's kept for a day is just what that day's reports say.
@@ -143,44 +145,86 @@ pub fn Group.releases(self) -> Set<Text> {
   releases
 }
 
-pub type Groups { pub readonly by_signature: Map<Signature, Group> = Map() }
-  claim every _, group in @by_signature { not group.added.is_empty() }
+// The reports with one signature. A group has several members if merges.csv joins them.
+pub data Member { id: Text, group_id: Text, first_seen: Moment, last_seen: Moment }
 
-pub fn Groups.new() -> Groups { Groups {} }
-
-pub fn Groups.add(edit self, signature: Signature, report: Report) {
-  // The report joins its signature's group once, and no other group changes.
-  claim @by_signature.has(signature)
-  claim @reports_of(signature) == (old self).reports_of(signature) + [report]
-  claim every other: Signature {
-    other == signature or identical(@by_signature.get(other), (old @by_signature).get(other))
+pub type Groups {
+  pub readonly merges: Merges,
+  pub readonly members: Map<Signature, Member> = Map(),
+  pub readonly by_id: Map<Text, Group> = Map(),
+}
+  claim every _, group in @by_id { not group.added.is_empty() }
+  claim every signature, member in @members {
+    member.id == signature.id() and member.group_id == @merges.group_of(member.id)
+  }
+  claim every id, group in @by_id {
+    every at in group.member_positions {
+      at < @members.size and @members.value_at(at).group_id == id
+    }
   }
 
-  edit group = @by_signature.get_or_insert_by(signature, () => {
+pub fn Groups.new(merges: Merges = Merges()) -> Groups { Groups { merges } }
+
+pub fn Groups.add(edit self, signature: Signature, report: Report) {
+  // The report joins the group that its signature is merged into, once, and no other group changes.
+  spec id = (old @merges).group_of(signature.id())
+  claim @by_id.has(id)
+  claim @reports_of(id) == (old self).reports_of(id) + [report]
+  claim every other: Text {
+    other == id or identical(@by_id.get(other), (old @by_id).get(other))
+  }
+
+  known_members = @members.size
+  edit member = @members.get_or_insert_by(signature, () => {
+    own_id = signature.id()
+    Member {
+      group_id: @merges.group_of(own_id),
+      id: own_id,
+      first_seen: report.time,
+      last_seen: report.time,
+    }
+  })
+
+  member.first_seen = min(member.first_seen, report.time)
+  member.last_seen = max(member.last_seen, report.time)
+  edit group = @by_id.get_or_insert_by(member.group_id, () => {
     Group { first_seen: report.time, first_message: report.message else "" }
   })
 
+  if @members.size > known_members { group.member_positions.push(known_members) }
   group.add(report)
 }
 
-pub spec fn Groups.reports_of(self, signature: Signature) -> [Report] {
-  if @by_signature.get(signature) is some(group) { group.added } else { [] }
+pub spec fn Groups.reports_of(self, id: Str) -> [Report] {
+  if @by_id.get(id) is some(group) { group.added } else { [] }
+}
+
+// A group shows its own trace, or if that has no reports, that of its member with the smallest id.
+pub fn Groups.signature_of(self, id: Str) -> read Signature {
+  claim @members.has(result) and @merges.group_of(result.id()) == id
+
+  shown = @by_id[id].member_positions.min_by(at => {
+    member = @members.value_at(at)
+    (member.id != id, member.id[..])
+  }) else panic("a group has a member")
+
+  @members.key_at(shown)
 }
 
 pub fn Groups.has_reports_on(self, day: Date) -> Bool {
   claim result == @were_sent_any(day)
 
-  @by_signature.any((_, group) => group.reports_on(day) > 0)
+  @by_id.any((_, group) => group.reports_on(day) > 0)
 }
 
 pub spec fn Groups.were_sent_any(self, day: Date) -> Bool {
-  any _, group in @by_signature { group.added.any(report => report.day() == day) }
+  any _, group in @by_id { group.added.any(report => report.day() == day) }
 }
 
 // A person who is in several groups counts once here too.
 pub fn Groups.users_on(self, day: Date) -> Size {
   var users = Set<Text>()
-  for _, group in @by_signature {
+  for _, group in @by_id {
     if group.days.get(day) is some(activity) { users.add_all(activity.users) }
   }
 

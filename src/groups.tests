@@ -10,10 +10,10 @@ test "a person counts once in each group on each day" {
   groups.add(a, report_on(6, "ann"))
   groups.add(b, report_on(5, "ann"))
 
-  group = groups.by_signature[a]
+  group = groups.by_id[a.id()]
   expect [4, 5, 6].map(day => group.users_on(january(day))) == [0, 2, 1]
   expect [4, 5, 6].map(day => group.reports_on(january(day))) == [0, 5, 1]
-  expect groups.by_signature[b].users_on(january(5)) == 1
+  expect groups.by_id[b.id()].users_on(january(5)) == 1
   expect groups.users_on(january(5)) == 2
 }
 
@@ -24,7 +24,7 @@ test "the first report is the earliest, and not the first to be read" {
   groups.add(a, report_on(5, "ann", "r1", "tied"))
   groups.add(a, report_on(5, "ann", "r1", "earlier"))
 
-  group = groups.by_signature[a]
+  group = groups.by_id[a.id()]
   expect group.first_seen == january(5).start_of_day() and group.first_message == "earlier"
   expect group.releases().keys().sorted() == ["r1", "r2"]
 }

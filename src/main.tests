@@ -582,6 +582,9 @@ const console_functions =
 const id_1 = "d10437b6ecf9ecaa"
 const id_12 = "6a9b35f7ef531809"
 const id_123 = "2153b25d15e2fbb6"
+const id_5 = "5dc18c9a8a046c7c"
+const id_57 = "5c9ccdfb9732ed40"
+const id_67 = "612e87f3922d7b5b"
 
 // There are 1,000 sessions a day, from January 1 to `last_day`.
 fn with_console(last_day: Int, reports: [Text], scene: fn()) {
@@ -630,5 +633,94 @@ test "a mistake in merges.csv stops the run" with scenarios {
     write_file("in/merges.csv", merges_file([(id_1, "6a9b")]))
     expect run_command(command)
       == refusal("merges.csv: into: must be a group's id, as the report prints it, on line 2")
+  })
+}
+
+test "a chain of merges makes one group, in which a person counts once" with scenarios {
+  reports = [
+    sent(1, "r1", "a", "1"),
+    sent(1, "r1", "b", "1"),
+    sent(1, "r1", "b", "12"),
+    sent(2, "r2", "a", "1"),
+    sent(2, "r2", "b", "1"),
+    sent(2, "r2", "b", "12"),
+    sent(2, "r2", "c", "12"),
+    sent(2, "r2", "c", "123"),
+    sent(2, "r2", "d", "123"),
+    sent(2, "r2", "a", "57"),
+    sent(2, "r2", "e", "57"),
+    sent(2, "r2", "f", "57"),
+  ]
+  expected = """
+    Console errors on 2027-01-02 (UTC)
+    9 reports in 2 groups, 6 users affected, 1,000 sessions
+
+    GROUP             STATUS   USERS  REPORTS  PER 1K  USUAL  FIRST IN  FIXED IN  WHERE
+    2153b25d15e2fbb6  ongoing      4        6    4.00   2.00  r1        -         readPolicy (src/a.ts)
+    5c9ccdfb9732ed40  new          3        3    3.00      -  r2        -         formatSize (src/a.ts)
+
+    """
+  with_console(2, reports, () => {
+    write_file("in/merges.csv", merges_file([(id_12, id_123), (id_1, id_12), (id_12, id_123)]))
+    expect run_command("report in") == CommandResult { stdout: expected }
+    for id in [id_1, id_12] {
+      expect run_command("show in {id}") == run_command("show in {id_123}")
+    }
+  })
+}
+
+test "any member's fix is the group's, and is only warned of if no member has reports"
+    with scenarios {
+  with_console(1, [sent(1, "r2", "a", "57")], () => {
+    write_file("in/merges.csv", merges_file([(id_5, id_57), (id_57, id_67), (id_1, id_12)]))
+    write_file("in/fixes.csv", "group,release\n{id_5},r2\n{id_1},r2")
+    outcome = run_command("show in {id_5}")
+    expect outcome.exit_code == 0 and outcome.stdout.contains("returning")
+    expect outcome.stderr.lines() == [
+      "error-groups: warning: fixes.csv names groups that have no reports: {id_1}",
+      "error-groups: warning: merges.csv names ids that have no reports: {id_5}, {id_1}, {id_67}, {id_12}",
+    ]
+
+    write_file("in/fixes.csv", "group,release\n{id_57},r1\n{id_5},r3\n{id_67},r2")
+    details = run_command("show in {id_57}").stdout
+    expect details.contains("Status      new ") and details.contains("Fixed in    r3")
+
+    missing = run_command("show in {id_1}")
+    expect missing.exit_code == 2 and missing.stderr.contains("there's no group {id_1} up to")
+  })
+}
+
+test "a merged group has its own trace, or until that has reports, its smallest member's"
+    with scenarios {
+  reports = [
+    sent(1, "r1", "a", "1"),
+    sent(1, "r1", "a", "57"),
+    sent(1, "r1", "a", "12"),
+    sent(2, "r1", "a", "67"),
+  ]
+  with_console(2, reports, () => {
+    write_file("in/merges.csv", merges_file([(id_1, id_67), (id_57, id_67), (id_12, id_67)]))
+    expect run_command("show in {id_1}").stdout
+      .starts_with("Group       {id_67}\nWhere       formatBytes ")
+    expect run_command("show in {id_1} --day 2027-01-01").stdout
+      .starts_with("Group       {id_67}\nWhere       formatSize ")
+  })
+}
+
+test "a merged group's uncovered scripts are warned of once, on the days that they're seen"
+    with scenarios {
+  reports = [
+    sent(1, "r1", "a", "123x"),
+    sent(1, "r2", "a", "123x"),
+    sent(2, "r1", "a", "123"),
+    sent(1, "r1", "a", "123"),
+  ]
+  with_console(2, reports, () => {
+    write_file("in/merges.csv", merges_file([
+      ("0474c87745b02747", id_123),
+      ("3d367d1c04e670d4", id_123),
+    ]))
+    expect run_command("report in --day 2027-01-01").stderr.contains("1 group can't be matched")
+    expect run_command("report in").stderr == ""
   })
 }

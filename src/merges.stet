@@ -61,3 +61,6 @@ fn Merges.follow(edit self, start: Str, links: Map<Text, Text>) {
 
 // Gives the id of the group that `id` is a member of.
 pub fn Merges.group_of(self, id: Str) -> Str { @ends.get(id) else id }
+
+// Lists each id that's in a row, once.
+pub fn Merges.ids(self) -> List<Text> { Set.of(@ends.keys() + @ends.values()).into_list() }

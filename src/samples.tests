@@ -26,5 +26,5 @@ pub fn release(number: Int) -> Release {
 pub fn group_of(reports: [Report]) -> Group {
   var groups = Groups()
   for report in reports { groups.add(:no_stack("Error"), report) }
-  groups.by_signature.value_at(0)
+  groups.by_id.value_at(0)
 }

@@ -13,7 +13,7 @@ pub type Frame =
   | translated(Function)
   | untranslated(release: Text, script: Text, position: Position)
 
-// Reports are in the same group exactly when their signatures are equal.
+// Reports with equal signatures are in one group. Only merges.csv joins those with different ids.
 pub type Signature =
   | calls(List<Frame>)           // innermost first
   | stack_overflow(List<Frame>)  // the functions that call each other, sorted
