@@ -1,7 +1,7 @@
 // Works out all that a day's report says.
 import time { Date }
 import ./fixes { Fixes }
-import ./groups { Group, Groups, has_lost_users, is_earliest, people_hit, was_sent }
+import ./groups { Group, Groups, OtherMember, has_lost_users, is_earliest, people_hit, was_sent }
 import ./releases { Release, Releases }
 import ./reports { Report }
 import ./sessions { Sessions }
@@ -24,6 +24,7 @@ pub data Entry {
   first_seen: Moment,
   first_release: Text,
   fixed_in: Text?,
+  merged: List<OtherMember>,
 }
 
 pub data Daily { day: Date, users: Size, reports: Int, sessions: Size?, ranking: List<Entry> }
@@ -208,6 +209,7 @@ fn History.entry(self, id: Str, group: Group, day_has_reports: Bool) -> Entry {
     first_seen: group.first_seen,
     first_release,
     fixed_in: fixes.max_by(fix => fix.released_at)?.name,
+    merged: @groups.other_members(id),
   }
 }
 

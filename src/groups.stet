@@ -211,6 +211,21 @@ pub fn Groups.signature_of(self, id: Str) -> read Signature {
   @members.key_at(shown)
 }
 
+pub data OtherMember { id: Text, summary: Text }
+
+// Lists a group's members that have reports, by id, apart from the one whose id it has.
+pub fn Groups.other_members(self, id: Str) -> List<OtherMember> {
+  var others = List<OtherMember>()
+  for at in @by_id[id].member_positions {
+    member = @members.value_at(at)
+    if member.id == id { continue }
+    others.push(OtherMember { id: member.id, summary: @members.key_at(at).summary() })
+  }
+
+  others.sort_by(other => other.id[..])
+  others
+}
+
 pub fn Groups.has_reports_on(self, day: Date) -> Bool {
   claim result == @were_sent_any(day)
 

@@ -1,4 +1,5 @@
 // Writes reports as JSON, for dashboards and alerts.
+import format { Flat }
 import json { Json }
 import time { Date }
 import ./daily { Daily, Entry }
@@ -18,10 +19,15 @@ data GroupJson {
   fixed_in: Text?,
   message: Text,
   trace: List<Text>,
+  members: Flat<MembersJson>,
 }
+
+// This is its own record so that a none is left out, where a group's other fields are null.
+data MembersJson { merged: List<Text>? }
 
 DailyJson is Json { writes_null = true }
 GroupJson is Json { writes_null = true }
+MembersJson is Json
 
 pub fn daily_report(daily: Daily, top: Size?) -> Text {
   groups = daily.ranking.first_items(top else daily.ranking.size).map(group_json)
@@ -39,6 +45,7 @@ pub fn daily_report(daily: Daily, top: Size?) -> Text {
 pub fn group_details(entry: Entry) -> Text { "{json.encode(group_json(entry))}\n" }
 
 fn group_json(entry: Entry) -> GroupJson {
+  merged = entry.merged.map(member => member.id)
   GroupJson {
     id: entry.id,
     status: entry.status,
@@ -51,5 +58,6 @@ fn group_json(entry: Entry) -> GroupJson {
     fixed_in: entry.fixed_in,
     message: entry.message,
     trace: entry.signature.trace(),
+    members: Flat(MembersJson { merged: if merged.is_empty() { none } else { merged } }),
   }
 }

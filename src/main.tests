@@ -724,3 +724,70 @@ test "a merged group's uncovered scripts are warned of once, on the days that th
     expect run_command("report in").stderr == ""
   })
 }
+
+test "show lists the other members, and a renamed bug returns after its fix" with scenarios {
+  reports = [
+    sent(1, "r1", "b", "5", "x is null"),
+    sent(1, "r1", "a", "57", "e is null"),
+    sent(1, "r1", "b", "57", "e is null"),
+    sent(2, "r3", "c", "67", "t is null"),
+  ]
+  expected = """
+    Group       612e87f3922d7b5b
+    Where       formatBytes (src/a.ts)
+    Message     e is null
+    Status      returning on 2027-01-02
+    That day    1 user, 1 report
+    Per 1k      1.00 (usual: 2.00)
+    First seen  2027-01-01T12:00:00.000Z
+    First in    r1
+    Fixed in    r2
+    Merged      5c9ccdfb9732ed40  formatSize (src/a.ts)
+                5dc18c9a8a046c7c  formatSize (src/a.ts)
+    Trace       formatBytes (src/a.ts)
+                DiskRow (src/a.ts)
+
+    """
+  with_console(2, each(reports, reports.reversed()), () => {
+    write_file("in/merges.csv", merges_file([(id_57, id_67), (id_5, id_67)]))
+    write_file("in/fixes.csv", "group,release\n{id_57},r2")
+    expect run_command("show in {id_57}") == CommandResult { stdout: expected }
+  })
+}
+
+test "JSON ends with the other members, even if the group's own id has no reports yet"
+    with scenarios {
+  reports = [
+    sent(1, "r1", "a", "57"),
+    sent(2, "r2", "a", "57"),
+    sent(2, "r2", "b", "57"),
+    sent(2, "r2", "b", "5"),
+    sent(3, "r3", "c", "67"),
+  ]
+  group = `{"id":"612e87f3922d7b5b","status":"ongoing","users":2,"reports":3,`
+    + `"users_per_1000_sessions":2,"usual_users_per_1000_sessions":1,`
+    + `"first_seen":"2027-01-01T12:00:00.000Z","first_release":"r1","fixed_in":"r3",`
+    + `"message":"Oops","trace":["formatSize (src/a.ts)","DiskRow (src/a.ts)"],`
+    + `"merged":["5c9ccdfb9732ed40","5dc18c9a8a046c7c"]}`
+  daily = `{"day":"2027-01-02","users":2,"reports":3,"sessions":1000,"groups":[` + group + `]}`
+  stderr = "error-groups: warning: merges.csv names ids that have no reports: {id_67}\n"
+  with_console(3, reports, () => {
+    write_file("in/merges.csv", merges_file([(id_57, id_67), (id_5, id_67)]))
+    write_file("in/fixes.csv", "group,release\n{id_57},r2\n{id_67},r3")
+    expect run_command("report in --day 2027-01-02 --json")
+      == CommandResult { stdout: "{daily}\n", stderr }
+    expect run_command("show in {id_67} --day 2027-01-02 --json")
+      == CommandResult { stdout: "{group}\n", stderr }
+    expect run_command("show in {id_5} --day 2027-01-01 --json").stdout
+      .contains(`"merged":["5c9ccdfb9732ed40"]}`)
+  })
+}
+
+test "a member's WHERE can't send control codes to the terminal" with scenarios {
+  with_console(1, [`{"time":"2027-01-01T00:00:00Z","release":"r1","message":"\u001b[H"}`], () => {
+    id = run_command("report in").stdout.lines()[4].first_bytes(16)
+    write_file("in/merges.csv", merges_file([(id, id_1)]))
+    details = run_command("show in {id}").stdout
+    expect details.contains("Merged      {id}  no stack: ") and not details.contains("\u{1b}")
+  })
+}

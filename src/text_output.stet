@@ -36,6 +36,10 @@ pub fn group_details(entry: Entry, day: Date) -> Text {
     ["First in", entry.first_release],
     ["Fixed in", entry.fixed_in else "-"],
   ]
+  for at, member in entry.merged {
+    rows.push([if at == 0 { "Merged" } else { "" }, "{member.id}  {member.summary}"])
+  }
+
   for at, frame in entry.signature.trace() {
     rows.push([if at == 0 { "Trace" } else { "" }, frame])
   }
