@@ -1,7 +1,7 @@
 // These tests run the real main on a simulated machine.
 import json
 import server/scenarios { CommandResult, run_command, start_command, write_file }
-import ./model { Ranking, World }
+import ./model { Merge, Ranking, World }
 import ./reports { Report }
 import ./samples { january, releases_file }
 
@@ -79,17 +79,24 @@ test "the daily report" with scenarios {
   })
 }
 
-fn check_against_model(world: World) {
+fn check_against_model(world: World, merges: [Merge] = []) {
   scenarios.run(main, autostart: false, () => {
-    for name, text in world.files() { write_file("in/{name}", text) }
+    for name, text in world.files(merges) { write_file("in/{name}", text) }
     outcome = run_command("report in --json --day 2027-01-{world.today.zero_pad(2)}")
     expect outcome.exit_code == 0
-    expect json.decode<Ranking>(outcome.stdout) == world.ranking()
+    expect json.decode<Ranking>(outcome.stdout) == world.ranking(merges)
   })
 }
 
 test "the report matches a model that knows each error's true bug" (world: World) with scenarios {
   check_against_model(world)
+}
+
+test "the report matches the model once bugs are merged" (world: World) with scenarios {
+  pair = Merge { group: :first, into: :second }
+  check_against_model(world, [pair])
+  check_against_model(world, [pair, Merge { group: :second, into: :third }])
+  check_against_model(world, [pair, Merge { group: :third, into: :second }])
 }
 
 test "on each day around its spikes, a bug fades just when the model says" (seed: u64)

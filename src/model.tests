@@ -25,6 +25,9 @@ pub data Burst {
   is_chrome: Bool,
 }
 
+// A row of merges.csv.
+pub data Merge { group: Bug, into: Bug }
+
 pub data World {
   bursts: List<Burst>,
   fixes: List<(Bug, ReleaseNumber)>,
@@ -61,6 +64,8 @@ pub data Line {
   reports: Int,
   first_release: Text,
   fixed_in: Text?,
+  trace: List<Text>,
+  merged: List<Text> = [],
 }
 
 pub data Ranking { users: Int, reports: Int, groups: List<Line> }
@@ -93,7 +98,7 @@ fn release_name(release: Int) -> Text { "r{9 - release}" }
 
 fn date(day: Int) -> Text { "2027-01-{day.zero_pad(2)}" }
 
-pub fn World.files(self) -> Map<Text, Text> {
+pub fn World.files(self, merges: [Merge]) -> Map<Text, Text> {
   var files = Map<Text, Text>()
   files["releases.csv"] = "release,released_at\n"
   for release in 1..=3 {
@@ -112,6 +117,10 @@ pub fn World.files(self) -> Map<Text, Text> {
   for day in 1..=10 { files["sessions.csv"].add("{date(day)},{@sessions(day)}\n") }
   files["fixes.csv"] = "group,release\n"
   for (bug, release) in @fixes { files["fixes.csv"].add("{bug.id},{release_name(release)}\n") }
+  files["merges.csv"] = "group,into\n"
+  for merge in merges {
+    files["merges.csv"].add("{merge.group.id},{merge.into.id}\n")
+  }
 
   // Each burst is spread over the files, so that one person can be in several.
   lines = @bursts.flat_map(burst => burst.lines())
@@ -139,8 +148,13 @@ fn people(bursts: [Burst], day: Int) -> Int {
   Set.of(everyone).count(user => user != 0)
 }
 
-pub fn World.ranking(self) -> Ranking {
-  lines = Bug.all.filter_map(bug => @line(bug))
+fn Bug.group(self, merges: [Merge]) -> Bug {
+  merge = merges.first_where(row => row.group == self) else return self
+  merge.into.group(merges)
+}
+
+pub fn World.ranking(self, merges: [Merge]) -> Ranking {
+  lines = Bug.all.filter_map(bug => @line(bug, merges))
   Ranking {
     users: people(@bursts, @today),
     reports: @bursts.filter(burst => burst.day == @today).sum(burst => burst.users().size),
@@ -148,11 +162,13 @@ pub fn World.ranking(self) -> Ranking {
   }
 }
 
-fn World.line(self, bug: Bug) -> Line? {
-  seen = @bursts.filter(burst => burst.bug == bug and burst.day <= @today)
+fn World.line(self, bug: Bug, merges: [Merge]) -> Line? {
+  seen = @bursts.filter(burst => burst.bug.group(merges) == bug and burst.day <= @today)
   first_day = try seen.map(burst => burst.day).min()
   todays = seen.filter(burst => burst.day == @today)
-  last_fix = @fixes.filter(fix => fix.0 == bug).map(fix => fix.1).max()
+  last_fix = @fixes.filter(fix => fix.0.group(merges) == bug).map(fix => fix.1).max()
+  members = Bug.all.filter(member => seen.any(burst => burst.bug == member))
+  shown = if members.has(bug) { bug } else { try members.min_by(member => member.id) }
 
   var status = "ongoing"
   if @is_fading(seen, first_day) { status = "fading" }
@@ -166,6 +182,8 @@ fn World.line(self, bug: Bug) -> Line? {
     reports: todays.sum(burst => burst.users().size),
     first_release: release_name(try seen.map(burst => burst.release).min()),
     fixed_in: last_fix.map(fix => release_name(fix)),
+    trace: shown.calls.bytes.map(function => "{Char(function)} (a.ts)"),
+    merged: members.filter(member => member != bug).map(member => "{member.id}").sorted(),
   }
 }
 
