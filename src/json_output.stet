@@ -4,6 +4,7 @@ import json { Json }
 import time { Date }
 import ./daily { Daily, Entry }
 import ./status { Status }
+import ./suggestions { Suggestion }
 
 data DailyJson { day: Date, users: Int, reports: Int, sessions: Int?, groups: List<GroupJson> }
 
@@ -43,6 +44,8 @@ pub fn daily_report(daily: Daily, top: Size?) -> Text {
 }
 
 pub fn group_details(entry: Entry) -> Text { "{json.encode(group_json(entry))}\n" }
+
+pub fn merge_rows(rows: List<Suggestion>) -> Text { "{json.encode(rows)}\n" }
 
 fn group_json(entry: Entry) -> GroupJson {
   merged = entry.merged.map(member => member.id)

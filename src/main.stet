@@ -5,6 +5,7 @@ import time { Date }
 import ./daily { History }
 import ./folder { BadInput }
 import ./json_output
+import ./suggestions { suggest }
 import ./text_output
 
 // Groups a web console's error reports by stack trace, and ranks them by users affected.
@@ -17,6 +18,7 @@ data Options {
 type Command =
   | report(folder: cli.File, ReportOptions)  // print a day's ranking
   | show(folder: cli.File, group: Text)      // print one group, with its trace
+  | suggest(folder: cli.File)                // print rows to check and add to merges.csv
 
 data ReportOptions {
   top: Size?,  // list only the first N groups
@@ -41,12 +43,16 @@ fn answer(options: Options, history: History) -> Text {
       if options.json { return json_output.group_details(entry) }
       text_output.group_details(entry, history.day)
     }
+    :suggest(_) => {
+      rows = suggest(history.groups)
+      if options.json { json_output.merge_rows(rows) } else { text_output.merge_rows(rows) }
+    }
   }
 }
 
 fn run(options: Options) -> u8 {
   loaded = match options.command {
-    :report(input, _) | :show(input, _) => folder.load(input.path(), options.day)
+    :report(input, _) | :show(input, _) | :suggest(input) => folder.load(input.path(), options.day)
   }
 
   for warning in loaded.warnings + loaded.history.warnings() { print_message("warning: {warning}") }

@@ -394,7 +394,7 @@ test "either kind of skipped input gives exit code 1, and a hidden file doesn't"
     ("b.json", line(5, "cy", "r1", 5), 1),
     (".b.jsonl", line(5, "cy", "r1", 5), 0),
   )
-  command = each("report in", "report in --json", "show in 794787809cd33892")
+  command = each("report in", "report in --json", "show in 794787809cd33892", "suggest in")
   with_folder(two_bugs(), () => {
     without = run_command(command)
     write_file("in/reports/{name}", text)
@@ -589,8 +589,11 @@ const console_functions =
 const id_1 = "d10437b6ecf9ecaa"
 const id_12 = "6a9b35f7ef531809"
 const id_123 = "2153b25d15e2fbb6"
+const id_123x_r1 = "0474c87745b02747"
+const id_123x_r2 = "3d367d1c04e670d4"
 const id_5 = "5dc18c9a8a046c7c"
 const id_57 = "5c9ccdfb9732ed40"
+const id_58 = "b071098c47b7d837"
 const id_67 = "612e87f3922d7b5b"
 
 // There are 1,000 sessions a day, from January 1 to `last_day`.
@@ -627,7 +630,7 @@ fn merges_file(rows: [(Str, Str)]) -> Text {
 }
 
 test "a mistake in merges.csv stops the run" with scenarios {
-  command = each("report in", "show in d10437b6ecf9ecaa")
+  command = each("report in", "show in d10437b6ecf9ecaa", "suggest in")
   reports = [sent(1, "r1", "a", "1"), sent(1, "r1", "b", "12"), sent(1, "r1", "c", "123")]
   with_console(1, reports, () => {
     write_file("in/merges.csv", merges_file([(id_1, id_12), (id_12, id_123), (id_123, id_1)]))
@@ -723,10 +726,7 @@ test "a merged group's uncovered scripts are warned of once, on the days that th
     sent(1, "r1", "a", "123"),
   ]
   with_console(2, reports, () => {
-    write_file("in/merges.csv", merges_file([
-      ("0474c87745b02747", id_123),
-      ("3d367d1c04e670d4", id_123),
-    ]))
+    write_file("in/merges.csv", merges_file([(id_123x_r1, id_123), (id_123x_r2, id_123)]))
     expect run_command("report in --day 2027-01-01").stderr.contains("1 group can't be matched")
     expect run_command("report in").stderr == ""
   })
@@ -796,5 +796,72 @@ test "a member's WHERE can't send control codes to the terminal" with scenarios 
     write_file("in/merges.csv", merges_file([(id, id_1)]))
     details = run_command("show in {id}").stdout
     expect details.contains("Merged      {id}  no stack: ") and not details.contains("\u{1b}")
+  })
+}
+
+fn split_bugs() -> List<Text> {
+  [
+    sent(1, "r1", "a", "1"),
+    sent(1, "r1", "b", "12"),
+    sent(2, "r1", "c", "123"),
+    sent(3, "r1", "d", "123x"),
+    sent(3, "r2", "e", "123x"),
+    sent(3, "r2", "f", "x123"),
+    sent(3, "r2", "g", "1111111111", "RangeError: Maximum call stack size exceeded"),
+    sent(3, "r2", "h", "5"),
+    sent(3, "r2", "i", "57"),
+    sent(3, "r2", "j", "58"),
+  ]
+}
+
+test "suggest prints rows for cut stacks and other sites' scripts, with the report's warnings"
+    with scenarios {
+  expected = """
+    group,into
+    0474c87745b02747,2153b25d15e2fbb6
+    3d367d1c04e670d4,2153b25d15e2fbb6
+    6a9b35f7ef531809,2153b25d15e2fbb6
+    d10437b6ecf9ecaa,2153b25d15e2fbb6
+
+    """
+  with_console(3, split_bugs(), () => {
+    stderr = run_command("report in").stderr
+    expect stderr.contains("3 groups can't be matched")
+    expect run_command("suggest in") == CommandResult { stdout: expected, stderr }
+    expect scenarios.read_file("in/merges.csv") is none
+
+    write_file("in/merges.csv", expected)
+    expect run_command("suggest in").stdout == "group,into\n"
+    expect run_command("suggest in --json").stdout == "[]\n"
+  })
+}
+
+test "suggest applies the existing merges, and can print JSON" with scenarios {
+  expected = `[{"group":"2153b25d15e2fbb6","into":"1a6f62139f94c997"},`
+    + `{"group":"5dc18c9a8a046c7c","into":"5c9ccdfb9732ed40"}]`
+  rows = [id_123x_r1, id_123x_r2, id_12, id_1].map(id => (id, id_123)) + [(id_58, id_57)]
+  with_console(3, split_bugs() + [sent(3, "r2", "k", "1234")], () => {
+    write_file("in/merges.csv", merges_file(rows))
+    outcome = run_command("suggest in --json")
+    expect outcome.exit_code == 0 and outcome.stdout == "{expected}\n"
+  })
+}
+
+test "suggest ignores later days, and a tie goes to the smallest id" with scenarios {
+  reports = [
+    sent(1, "r1", "a", "57x"),
+    sent(1, "r2", "b", "57x"),
+    sent(1, "r1", "c", "5"),
+    sent(2, "r2", "d", "58"),
+  ]
+  expected = """
+    group,into
+    5dc18c9a8a046c7c,5c77861fbe413c82
+    81e6364cb010a201,5c77861fbe413c82
+
+    """
+  with_console(2, reports, () => {
+    outcome = run_command("suggest in --day 2027-01-01")
+    expect outcome.exit_code == 0 and outcome.stdout == expected
   })
 }

@@ -162,6 +162,13 @@ pub fn Signature.trace(self) -> List<Text> {
   }
 }
 
+// Lists the translated frames, innermost first, which is the end that a cut stack keeps.
+pub fn Signature.outline(self) -> List<Function>? {
+  :calls(frames) = self else return none
+  if frames[0] is not :translated(_) { return none }
+  frames.filter_map(frame => if frame is :translated(function) { function } else { none })
+}
+
 // Lists the script of each untranslated frame that's from one of these releases.
 pub fn Signature.untranslated_scripts(self, releases: Set<Text>) -> List<Text> {
   var scripts = List<Text>()

@@ -5,6 +5,8 @@ import ./stack { Location, Position }
 // A function as its author wrote it. `source` is the file that it's in.
 pub data Function { name: Text, source: Text }
 
+pub Function is Ordered
+
 // The part of a script that a function became, with both ends included.
 pub data Span { start: Position, end: Position, function: Function }
 

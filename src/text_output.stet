@@ -2,6 +2,7 @@
 import time { Date }
 import unicode
 import ./daily { Daily, Entry }
+import ./suggestions { Suggestion }
 import ./trend { Rate }
 
 const max_summary_bytes = 100
@@ -45,6 +46,10 @@ pub fn group_details(entry: Entry, day: Date) -> Text {
   }
 
   unicode.format_table(rows, [])
+}
+
+pub fn merge_rows(rows: [Suggestion]) -> Text {
+  "group,into\n{rows.map(merge => "{merge.group},{merge.into}\n").join("")}"
 }
 
 fn totals(daily: Daily) -> Text {
