@@ -144,7 +144,7 @@ fn Loader.uncovered_warning(self) -> List<Text> {
   for signature, member in @groups.members {
     if time.date(member.last_seen) != @day { continue }
     uncovered = signature.untranslated_scripts(@releases_with_tables)
-    if not uncovered.is_empty() { group_ids.add(member.group_id) }
+    if not uncovered.is_empty() { group_ids.add(@groups.merges.group_of(member.id)) }
     scripts.extend(uncovered)
   }
 

@@ -146,7 +146,12 @@ pub fn Group.releases(self) -> Set<Text> {
 }
 
 // The reports with one signature. A group has several members if merges.csv joins them.
-pub data Member { id: Text, group_id: Text, first_seen: Moment, last_seen: Moment }
+pub data Member {
+  id: Text,
+  group_position: Size,  // in `Groups.by_id`, which saves a lookup for each report
+  first_seen: Moment,
+  last_seen: Moment,
+}
 
 pub type Groups {
   pub readonly merges: Merges,
@@ -155,11 +160,13 @@ pub type Groups {
 }
   claim every _, group in @by_id { not group.added.is_empty() }
   claim every signature, member in @members {
-    member.id == signature.id() and member.group_id == @merges.group_of(member.id)
+    member.id == signature.id()
+      and member.group_position < @by_id.size
+      and @by_id.key_at(member.group_position) == @merges.group_of(member.id)
   }
   claim every id, group in @by_id {
     every at in group.member_positions {
-      at < @members.size and @members.value_at(at).group_id == id
+      at < @members.size and @merges.group_of(@members.value_at(at).id) == id
     }
   }
 
@@ -174,25 +181,18 @@ pub fn Groups.add(edit self, signature: Signature, report: Report) {
     other == id or identical(@by_id.get(other), (old @by_id).get(other))
   }
 
-  known_members = @members.size
+  new_position = @members.size
   edit member = @members.get_or_insert_by(signature, () => {
     own_id = signature.id()
-    Member {
-      group_id: @merges.group_of(own_id),
-      id: own_id,
-      first_seen: report.time,
-      last_seen: report.time,
-    }
+    empty = Group { first_seen: report.time, first_message: report.message else "" }
+    group_position = @by_id.position_or_insert(@merges.group_of(own_id), empty)
+    @by_id.value_at(group_position).member_positions.push(new_position)
+    Member { id: own_id, group_position, first_seen: report.time, last_seen: report.time }
   })
 
   member.first_seen = min(member.first_seen, report.time)
   member.last_seen = max(member.last_seen, report.time)
-  edit group = @by_id.get_or_insert_by(member.group_id, () => {
-    Group { first_seen: report.time, first_message: report.message else "" }
-  })
-
-  if @members.size > known_members { group.member_positions.push(known_members) }
-  group.add(report)
+  @by_id.value_at(member.group_position).add(report)
 }
 
 pub spec fn Groups.reports_of(self, id: Str) -> [Report] {

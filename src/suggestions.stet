@@ -31,7 +31,7 @@ fn sorted_outlines(groups: Groups) -> List<Outline> {
     Outline {
       functions: try signature.outline(),
       first_seen: member.first_seen,
-      group: member.group_id,
+      group: groups.merges.group_of(member.id),
     }
   })
 
