@@ -15,8 +15,22 @@ data Outline { functions: List<Function>, first_seen: Moment, group: Text }
 type Owners = one(id: Text) | several
 
 pub fn suggest(groups: Groups) -> List<Suggestion> {
+  // Adding any of the rows can't merge an id into two, or make a loop: each row is for a whole
+  // group, no group has two, and none leads to another.
+  claim every row in result { is_group(row.group, groups) and is_group(row.into, groups) }
+  claim every row in result {
+    every other in result {
+      other.group != row.into and (other.group != row.group or other == row)
+    }
+  }
+
   var suggestions = List<Suggestion>()
-  for group, owners in owners_by_group(sorted_outlines(groups)) {
+  by_group = owners_by_group(sorted_outlines(groups))
+  for group, owners in by_group {
+    invariant every row in suggestions {
+      row.group != row.into and by_group.get(row.group) == Owners.one(row.into)
+    }
+
     if owners is :one(into) and into != group { suggestions.push(Suggestion { group, into }) }
   }
 
@@ -24,9 +38,15 @@ pub fn suggest(groups: Groups) -> List<Suggestion> {
   suggestions
 }
 
+spec fn is_group(id: Str, groups: Groups) -> Bool {
+  groups.by_id.has(id) and groups.merges.group_of(id) == id
+}
+
 // The order is a dictionary's, backward, so the outlines that begin with one come just before it.
 // Of equal outlines, the owner's is first.
 fn sorted_outlines(groups: Groups) -> List<Outline> {
+  claim every outline in result { is_group(outline.group, groups) }
+
   var outlines = groups.members.filter_map((signature, member) => {
     Outline {
       functions: try signature.outline(),
@@ -43,11 +63,22 @@ fn sorted_outlines(groups: Groups) -> List<Outline> {
 }
 
 fn owners_by_group(outlines: [Outline]) -> Map<Text, Owners> {
+  claim every group, _ in result { outlines.any(outline => outline.group == group) }
+  claim every _, owners in result {
+    if owners is :one(owner) { stays(owner, result) }
+  }
+
   var by_group = Map<Text, Owners>()
 
   // These are the positions of the latest full outline, and the latest one with another owner.
   var full: Size = 0, rival: Size? = none
   for at, outline in outlines {
+    invariant full == 0 or full < at
+    invariant at == 0 or stays(outlines[full].group, by_group)
+    invariant every _, found in by_group {
+      if found is :one(id) { stays(id, by_group) }
+    }
+
     if not outlines[full].begins_with(outline) {
       if outlines[full].group != outline.group { rival = full }
       full = at
@@ -60,6 +91,10 @@ fn owners_by_group(outlines: [Outline]) -> Map<Text, Owners> {
   }
 
   by_group
+}
+
+spec fn stays(group: Str, by_group: Map<Text, Owners>) -> Bool {
+  by_group.get(group) is some(owners) and if owners is :one(owner) { owner == group } else { true }
 }
 
 fn Outline.begins_with(self, other: Outline) -> Bool {
