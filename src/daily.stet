@@ -157,7 +157,9 @@ pub fn History.find(self, member_id: Str) -> Entry? {
 
   id = @group_of(member_id)
   group = try @groups.by_id.get(id)
-  @entry(id, group, @groups.has_reports_on(@day))
+  entry = @entry(id, group, @groups.has_reports_on(@day))
+  prove identical(@groups.by_id.get(entry.id), some(group))
+  entry
 }
 
 fn History.entries(self) -> List<Entry> {

@@ -175,7 +175,7 @@ pub fn Groups.new(merges: Merges = Merges()) -> Groups { Groups { merges } }
 pub fn Groups.add(edit self, signature: Signature, report: Report) {
   // The report joins the group that its signature is merged into, once, and no other group changes.
   spec id = (old @merges).group_of(signature.id())
-  claim @by_id.has(id)
+  claim @by_id.has(id) and identical(@merges, old @merges)
   claim @reports_of(id) == (old self).reports_of(id) + [report]
   claim every other: Text {
     other == id or identical(@by_id.get(other), (old @by_id).get(other))

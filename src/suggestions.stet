@@ -24,6 +24,14 @@ pub fn suggest(groups: Groups) -> List<Suggestion> {
     }
   }
 
+  // A group is never sent to one that lacks a trace beginning as each of its own does.
+  spec outlines = sorted_outlines(groups)
+  claim every row in result {
+    every outline in outlines {
+      outline.group != row.group or fits(outline, row.into, outlines)
+    }
+  }
+
   var suggestions = List<Suggestion>()
   by_group = owners_by_group(sorted_outlines(groups))
   for group, owners in by_group {
@@ -68,11 +76,14 @@ fn owners_by_group(outlines: [Outline]) -> Map<Text, Owners> {
     if owners is :one(owner) { stays(owner, result) }
   }
 
+  claim every outline in outlines { is_placed(outline, outlines, result) }
+
   var by_group = Map<Text, Owners>()
 
   // These are the positions of the latest full outline, and the latest one with another owner.
   var full: Size = 0, rival: Size? = none
   for at, outline in outlines {
+    invariant every done in outlines[..at] { is_placed(done, outlines, by_group) }
     invariant full == 0 or full < at
     invariant at == 0 or stays(outlines[full].group, by_group)
     invariant every _, found in by_group {
@@ -93,6 +104,20 @@ fn owners_by_group(outlines: [Outline]) -> Map<Text, Owners> {
   by_group
 }
 
+spec fn is_placed(outline: Outline, outlines: [Outline], by_group: Map<Text, Owners>) -> Bool {
+  by_group.get(outline.group) is some(owners)
+    and if owners is :one(owner) { fits(outline, owner, outlines) } else { true }
+}
+
+spec fn fits(outline: Outline, group: Str, outlines: [Outline]) -> Bool {
+  outlines.any(
+    other => other.group == group
+      and other.functions.size >= outline.functions.size
+      and other.functions[..outline.functions.size] == outline.functions
+  )
+}
+
+// Whether nothing is suggested for a group that has an outline.
 spec fn stays(group: Str, by_group: Map<Text, Owners>) -> Bool {
   by_group.get(group) is some(owners) and if owners is :one(owner) { owner == group } else { true }
 }
