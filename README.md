@@ -9,13 +9,14 @@ frames and collapses recursion, so that one bug is one group across browsers and
 
 ```
 Console errors on 2027-01-06 (UTC)
-11 reports in 4 groups, 7 users affected, 2,000 sessions
+12 reports in 5 groups, 8 users affected, 2,000 sessions
 
 GROUP             STATUS     USERS  REPORTS  PER 1K  USUAL  FIRST IN  FIXED IN  WHERE
 5ca82d8e5fd3669b  new            4        5    2.00      -  4.10      -         readPolicy (src/iam/policy.ts)
 a2e06c2857c1c352  returning      2        2    1.00   0.50  4.8       4.9       formatSize (src/disks/format.ts)
 7809835343e8e1c7  fading         1        3    0.50   2.00  4.8       4.9       drawCostChart (src/billing/chart.ts)
 07ae23e32cac2c87  ongoing        1        1    0.50   0.25  4.8       -         no stack: Script error.
+73ce9912bdd9dfd9  new            1        1    0.50      -  4.10      -         formatSize (src/disks/format.ts)
 ```
 
 PER 1K is users per 1,000 sessions, and USUAL is the same over the seven days before. FIRST IN is the
@@ -50,6 +51,56 @@ To see one group's trace, another day, or JSON:
 It exits with 1 if it had to skip some reports (the rest are counted), with 2 for a mistake in the
 command or in another file, and with 3 if output was lost.
 
+## Merging the groups of one bug
+
+The last group above isn't really new. It's the second one's bug, with a stack that Chrome cut short.
+`suggest` prints rows for merges.csv that would join such groups, and changes no file. It also takes
+`--day` and `--json`.
+
+    tmp/error-groups suggest example
+
+```
+group,into
+73ce9912bdd9dfd9,a2e06c2857c1c352
+```
+
+**Check each suggestion,** with `show`, since different bugs can begin alike. **Renames aren't
+suggested,** so if a function or its file is renamed, write that row yourself. Once those two lines are
+in example/merges.csv, the groups are ranked as one, and `show` takes either id:
+
+    tmp/error-groups show example 73ce9912bdd9dfd9
+
+```
+Group       a2e06c2857c1c352
+Where       formatSize (src/disks/format.ts)
+Message     TypeError: Cannot read properties of null (reading 'bytes')
+Status      returning on 2027-01-06
+That day    3 users, 3 reports
+Per 1k      1.50 (usual: 0.50)
+First seen  2027-01-04T10:01:00.000Z
+First in    4.8
+Fixed in    4.9
+Merged      73ce9912bdd9dfd9  formatSize (src/disks/format.ts)
+Trace       formatSize (src/disks/format.ts)
+            DiskRow (src/disks/row.tsx)
+```
+
+- Rows chain, in any order: A into B and B into C make one group, with id C. It's treated as if all its
+  members' reports had one trace, and a fix under any member's id is the group's.
+- Its trace and WHERE are C's. If C has no reports up to the chosen day, they're those of the member
+  with the smallest id that has some.
+- "Merged" lists the members other than C that have reports. In JSON, their ids are the group's last
+  field, `merged`. With no such members, both are left out.
+- A repeated row is harmless, and an id with no reports gets a warning. A malformed id, one id merged
+  into two, or a loop stops the run with exit code 2.
+
+Suggestions use all reports up to the chosen day, with the existing merges applied. A trace's
+**outline** is its translated frames, innermost first. A trace that's shown as a stack overflow, has no
+frames or begins with an untranslated one has none. An outline is **full** if no longer one begins with
+it, and its **owner** is the group of its earliest report, or on a tie, the one with the smallest id. A
+group is suggested for another if that one owns every full outline that equals or begins with any of its
+members' outlines. So a cut stack that fits two bugs gets no suggestion.
+
 ## The input folder
 
 Nothing is saved between runs, so keep earlier days' reports: they're how it knows what's new. Each
@@ -62,6 +113,7 @@ CSV file begins with its column names. Times are RFC 3339, and days are in UTC.
 | `sessions.csv` | `date,sessions`. The report is for the last of these days, unless you pass `--day`. |
 | `symbols/RELEASE.csv` | `script,start_line,start_column,end_line,end_column,function,source` |
 | `fixes.csv` (optional) | `group,release`: a group's id, and a release that fixed it. If it returns and you fix it again, add a row. |
+| `merges.csv` (optional) | `group,into`: a group's id, and the id of the group that it joins. |
 | `framework.txt` (optional) | A pattern on each line, in place of the default `*node_modules/*`. It's matched with the whole of a frame's source, or if it's untranslated, of its URL without a query or fragment. Changing these can change groups' ids. |
 
 A release's age is its time in releases.csv, so releases form one line. A hotfix of an old branch that
@@ -80,7 +132,8 @@ the groups, and the people in each group on each day.
 
 Reports are one group if the same functions are left on their stacks, whatever the browser, release,
 framework frames or depth of recursion. That rule stops in these cases. Each extra group has its own
-id, people and fixes, so the bug may rank too low, or come back as "new" and not as "returning".
+id, people and fixes, so the bug may rank too low, or come back as "new" and not as "returning",
+until you merge them.
 
 - **A script that no table covers,** such as another site's. Its frames are kept, since they may be all
   that tells two bugs apart. They only match the same position in the same release, so a bug with one on
@@ -143,10 +196,18 @@ Proved of each entry in the ranking, and of the one that `show` finds, from the 
 - It's quiet if no group has a report that day.
 
 Also proved:
-- Adding a report counts it once in the group for its trace, and changes no other group.
+- Adding a report counts it once, in the group that its trace is merged into, and changes no other group.
+  So the rules above hold for a merged group, over all its members' reports and fixes.
+- The two ids in a row of merges.csv are in one group, and an id that no row merges into another stays
+  as it is. That unrelated chains stay apart, and that just the faulty files are refused, are only tested.
+- A group's trace is one of its members'. Which one, and the list under "Merged", are only tested.
+- Adding any of the suggested rows can't merge an id into two, or make a loop. A group is only suggested
+  for one with an outline that equals or begins with each of its own. Working out the outlines, the rest
+  of what's suggested, and that nothing is once all the rows are added, are only tested.
 - The ranking has each group with a report that day, once, and its counts add up to all that the groups
   hold for that day. No group is ranked above one that affected more people.
-- Looking up a release, or a group's fixes, gives what its own rows say, once the CSV has been read.
+- Looking up a release gives what its own row says, and a group's fixes are those in its members' rows,
+  once the CSV has been read.
 - A report is only translated with a table that was loaded under its own release's name. Each frame of
   its trace is a place in its stack, and a name only comes from a row that covers that place. Reading
   the right file, and finding the innermost row, are only tested.
@@ -163,6 +224,7 @@ Also proved:
 
 These proofs start from the reports, stacks and rows as they were read, and stop at the entries. All
 else is only tested, including reading the folder and the stacks, which day a report falls on, looking
-up a day's sessions, the day's total of people, the order of ties, the warnings and the printing. Two
-tests compare whole rankings with a model that knows each error's true bug. The Firefox and Safari
-stacks in the tests are written by hand, and so are Chrome's odd names, quoted stacks and overflows.
+up a day's sessions, the day's total of people, the order of ties, the warnings and the printing. Three
+tests compare whole rankings with a model that knows each error's true bug, one of them with merges, and
+another compares suggestions with a slow model. The Firefox and Safari stacks in the tests are written
+by hand, and so are Chrome's odd names, quoted stacks and overflows.

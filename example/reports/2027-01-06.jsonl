@@ -9,3 +9,4 @@
 {"time":"2027-01-06T10:20:00Z","release":"4.8","user":"gus","message":"TypeError: Cannot read properties of null (reading 'total')","stack":"TypeError: Cannot read properties of null (reading 'total')\n    at t (https://console.example/app.js:1:440)\n    at t (https://console.example/app.js:1:540)"}
 {"time":"2027-01-06T10:21:00Z","release":"4.8","user":"gus","message":"TypeError: e is null","stack":"t@https://console.example/app.js:1:440\nt@https://console.example/app.js:1:540"}
 {"time":"2027-01-06T10:22:00Z","release":"4.9","user":"dee","message":"Script error."}
+{"time":"2027-01-06T10:23:00Z","release":"4.10","user":"hal","message":"TypeError: Cannot read properties of null (reading 'bytes')","stack":"TypeError: Cannot read properties of null (reading 'bytes')\n    at t (https://console.example/app.js:1:440)\n    at t (https://console.example/app.js:1:340)\n    at t (https://console.example/app.js:1:340)\n    at t (https://console.example/app.js:1:340)\n    at t (https://console.example/app.js:1:340)\n    at t (https://console.example/app.js:1:340)\n    at t (https://console.example/app.js:1:340)\n    at t (https://console.example/app.js:1:340)\n    at t (https://console.example/app.js:1:340)\n    at t (https://console.example/app.js:1:340)"}
