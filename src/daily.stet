@@ -158,7 +158,7 @@ pub fn History.find(self, member_id: Str) -> Entry? {
   id = @group_of(member_id)
   group = try @groups.by_id.get(id)
   entry = @entry(id, group, @groups.has_reports_on(@day))
-  prove identical(@groups.by_id.get(entry.id), some(group))
+  prove @groups.were_sent_any(@day) or entry.status is :quiet
   entry
 }
 
