@@ -1,7 +1,9 @@
 # Notes
 
 ## Open questions
-None.
+Should a bug with a recorded fix be returning if it's back after a clear week, but only from releases
+older than that fix? The ticket for the clear week would mark it, but SPEC.md and rules 4 and 13 forbid
+that, so it stays ongoing. A clear week therefore only marks a group with no recorded fix.
 
 ## Rules that must always hold
 1. Every report is counted in exactly one group.
@@ -21,6 +23,8 @@ None.
 13. An error from a release older than any member's fix never marks the merged group as returning.
 14. Adding any of the suggested rows to merges.csv leaves it valid. Once all are added, nothing more is
     suggested for that day.
+15. A day whose reports or sessions are missing never counts as a day without the bug.
+16. A clear week only ever turns an ongoing group into a returning one, and changes no other answer.
 
 ## Other rules
 - The message and the error's type don't affect the group, since browsers word them differently. Nor
@@ -37,11 +41,13 @@ None.
 - A position that its release's table doesn't cover stays untranslated, and only matches the same
   position in the same release.
 - Reports from a release with no table, or one that isn't in releases.csv, are grouped untranslated,
-  with a warning. An unlisted release never marks a bug as returning, and is named as the first
-  release only if the group has no listed one.
+  with a warning. An unlisted release never marks a bug as returning by itself, though its people count
+  toward the 3 after a clear week. It's named as the first release only if the group has no listed one.
 - A report with a missing or empty user counts as a report, but not as a person, except in deciding
   whether a group is fading on that report's day.
-- Reports after the chosen day are ignored. Fixes aren't, even if they were released later.
+- Reports after the chosen day are ignored. Fixes aren't, even if they were released later. So recording
+  a later fix for a bug that came back after a clear week makes it ongoing on that day.
+- A day's reports are missing if no group has one that day. A skipped line or file belongs to no day.
 - Groups that affected equally many people are ranked by reports, and then by id.
 - The usual rate leaves out days before the group's first report, and days with no sessions. On a day
   with no sessions, nothing is fading.
