@@ -1,5 +1,6 @@
 // Works out all that a day's report says.
 import time { Date }
+import ./clear_week { has_whole_week, is_week_on_record }
 import ./fixes { Fixes }
 import ./groups { Group, Groups, OtherMember, has_lost_users, is_earliest, people_hit, was_sent }
 import ./releases { Release, Releases }
@@ -116,16 +117,25 @@ spec fn History.names_first_release(self, entry: Entry, reports: [Report]) -> Bo
   }
 }
 
-// A bug is returning just when it was fixed, and one of that day's errors came from a listed
-// release that's older than none of its fixes.
+// A bug is returning just when one of that day's errors came from a listed release that's older
+// than none of its fixes, and it either has a fix or is back after a clear week.
 spec fn History.marks_returns(self, entry: Entry, reports: [Report]) -> Bool {
   fixes = @fixes.of(entry.id)
   (entry.status is :returning)
-    == (not fixes.is_empty() and any report in reports {
+    == ((not fixes.is_empty() or @is_back_after_clear_week(reports)) and any report in reports {
       report.day() == @day
         and @releases.get(report.release) is some(release)
         and not fixes.any(fix => release.released_at < fix.released_at)
     })
+}
+
+spec fn History.is_back_after_clear_week(self, reports: [Report]) -> Bool {
+  reports.any(report => report.day() < @day)
+    and people_hit(@day, reports) >= 3
+    and is_week_on_record(@groups, @sessions, @day)
+    and every days_ago in 1..8 {
+      not reports.any(report => @day.plus_days(-days_ago) == report.day())
+    }
 }
 
 spec fn History.only_came_from_before(self, fix: Release, id: Str) -> Bool {
@@ -157,7 +167,7 @@ pub fn History.find(self, member_id: Str) -> Entry? {
 
   id = @group_of(member_id)
   group = try @groups.by_id.get(id)
-  entry = @entry(id, group, @groups.has_reports_on(@day))
+  entry = @entry(id, group, @groups.has_reports_on(@day), has_whole_week(@groups, @sessions, @day))
   prove @groups.were_sent_any(@day) or entry.status is :quiet
   entry
 }
@@ -169,12 +179,14 @@ fn History.entries(self) -> List<Entry> {
   claim result.map(entry => entry.id) == @groups.by_id.keys()
 
   day_has_reports = @groups.has_reports_on(@day)
-  @groups.by_id.map((id, group) => @entry(id, group, day_has_reports))
+  week_is_whole = has_whole_week(@groups, @sessions, @day)
+  @groups.by_id.map((id, group) => @entry(id, group, day_has_reports, week_is_whole))
 }
 
-fn History.entry(self, id: Str, group: Group, day_has_reports: Bool) -> Entry {
+fn History.entry(self, id: Str, group: Group, day_has_reports: Bool, week_is_whole: Bool) -> Entry {
   proved require not group.added.is_empty()
   proved require day_has_reports == @groups.were_sent_any(@day)
+  proved require week_is_whole == is_week_on_record(@groups, @sessions, @day)
 
   claim result.id == id and @group_of(result.signature.id()) == id
   claim @counts(result, group.added)
@@ -203,7 +215,7 @@ fn History.entry(self, id: Str, group: Group, day_has_reports: Bool) -> Entry {
   Entry {
     id,
     signature: @groups.signature_of(id),
-    status: Status.of(group, @day, day_has_reports, trend, releases, fixes),
+    status: Status.of(group, @day, day_has_reports, week_is_whole, trend, releases, fixes),
     users: group.users_on(@day),
     reports: group.reports_on(@day),
     trend,
@@ -224,8 +236,9 @@ pub fn losing_users_never_fades(history: History, id: Str, group: Group, strippe
   claim result
 
   day_has_reports = history.groups.has_reports_on(history.day)
-  with_users = history.entry(id, group, day_has_reports)
-  without = history.entry(id, stripped, day_has_reports)
+  week_is_whole = has_whole_week(history.groups, history.sessions, history.day)
+  with_users = history.entry(id, group, day_has_reports, week_is_whole)
+  without = history.entry(id, stripped, day_has_reports, week_is_whole)
   proof fades_with_users_too(group, stripped, history.day, history.sessions)
   with_users.status is :fading or without.status is not :fading
 }

@@ -865,3 +865,213 @@ test "suggest ignores later days, and a tie goes to the smallest id" with scenar
     expect outcome.exit_code == 0 and outcome.stdout == expected
   })
 }
+
+// It has a report on each day, so that none is missing.
+fn steady_bug(days: Int) -> Course { Course { function: "onRoute", people: List.filled(days, 1) } }
+
+test "a bug returns if it hits 3 people after seven clear days" with scenarios {
+  courses = [
+    Course { function: "readPolicy", people: [1, 0, 0, 0, 0, 0, 0, 0, 3] },
+    Course { function: "formatSize", people: [0, 1, 0, 0, 0, 0, 0, 0, 4] },
+    Course { function: "DiskRow", people: [1, 0, 0, 0, 0, 0, 0, 0, 2] },
+    Course { function: "BucketRow", people: [0, 0, 0, 0, 0, 0, 0, 0, 5] },
+    steady_bug(9),
+  ]
+  expected = """
+    Console errors on 2027-01-09 (UTC)
+    15 reports in 5 groups, 5 users affected, 1,000 sessions
+
+    GROUP             STATUS     USERS  REPORTS  PER 1K  USUAL  FIRST IN  FIXED IN  WHERE
+    b40c0a0ffa68b8e2  new            5        5    5.00      -  r1        -         BucketRow (src/a.ts)
+    5dc18c9a8a046c7c  ongoing        4        4    4.00   0.14  r1        -         formatSize (src/a.ts)
+    d10437b6ecf9ecaa  returning      3        3    3.00   0.00  r1        -         readPolicy (src/a.ts)
+    bcf3347833cf8107  ongoing        2        2    2.00   0.00  r1        -         DiskRow (src/a.ts)
+    142109f3274d15a5  ongoing        1        1    1.00   1.00  r1        -         onRoute (src/a.ts)
+
+    """
+  with_courses([1000; 9], courses, () => {
+    expect run_command("report in") == CommandResult { stdout: expected }
+  })
+}
+
+test "a report with no user spoils a clear week, and isn't one of the 3 people" with scenarios {
+  courses = [
+    Course { function: "readPolicy", people: [0, 0, 0, 0, 0, 0, 0, 0, 3], no_user: [1] },
+    Course { function: "formatSize", people: [1, 0, 0, 0, 0, 0, 0, 0, 4], no_user: [0, 0, 0, 1] },
+    Course {
+      function: "DiskRow",
+      people: [1, 0, 0, 0, 0, 0, 0, 0, 2],
+      no_user: [0, 0, 0, 0, 0, 0, 0, 0, 3],
+    },
+    Course { function: "onRoute", people: [], no_user: List.filled(9, 1) },
+  ]
+  expected = """
+    Console errors on 2027-01-09 (UTC)
+    13 reports in 4 groups, 4 users affected, 1,000 sessions
+
+    GROUP             STATUS     USERS  REPORTS  PER 1K  USUAL  FIRST IN  FIXED IN  WHERE
+    5dc18c9a8a046c7c  ongoing        4        4    4.00   0.00  r1        -         formatSize (src/a.ts)
+    d10437b6ecf9ecaa  returning      3        3    3.00   0.00  r1        -         readPolicy (src/a.ts)
+    bcf3347833cf8107  ongoing        2        5    2.00   0.00  r1        -         DiskRow (src/a.ts)
+    142109f3274d15a5  ongoing        0        1    0.00   0.00  r1        -         onRoute (src/a.ts)
+
+    """
+  with_courses([1000; 9], courses, () => {
+    expect run_command("report in") == CommandResult { stdout: expected }
+  })
+}
+
+fn bug_back_on_ninth() -> Course {
+  Course { function: "readPolicy", people: [1, 0, 0, 0, 0, 0, 0, 0, 3] }
+}
+
+test "a day with no reports at all isn't a clear day" with scenarios {
+  var steady = steady_bug(9)
+  steady.people[each(2..=8) - 1] = 0
+  expected = """
+    Console errors on 2027-01-09 (UTC)
+    4 reports in 2 groups, 3 users affected, 1,000 sessions
+
+    GROUP             STATUS   USERS  REPORTS  PER 1K  USUAL  FIRST IN  FIXED IN  WHERE
+    d10437b6ecf9ecaa  ongoing      3        3    3.00   0.00  r1        -         readPolicy (src/a.ts)
+    142109f3274d15a5  ongoing      1        1    1.00   0.86  r1        -         onRoute (src/a.ts)
+
+    """
+  with_courses([1000; 9], [bug_back_on_ninth(), steady], () => {
+    expect run_command("report in") == CommandResult { stdout: expected }
+  })
+}
+
+test "a day whose sessions are 0 or missing isn't a clear day" with scenarios {
+  day = each(2..=8)
+  var sessions = [1000; 9]
+  sessions[day - 1] = 0
+  expected = """
+    Console errors on 2027-01-09 (UTC)
+    4 reports in 2 groups, 3 users affected, 1,000 sessions
+
+    GROUP             STATUS   USERS  REPORTS  PER 1K  USUAL  FIRST IN  FIXED IN  WHERE
+    d10437b6ecf9ecaa  ongoing      3        3    3.00   0.00  r1        -         readPolicy (src/a.ts)
+    142109f3274d15a5  ongoing      1        1    1.00   1.00  r1        -         onRoute (src/a.ts)
+
+    """
+  with_courses(sessions, [bug_back_on_ninth(), steady_bug(9)], () => {
+    expect run_command("report in") == CommandResult { stdout: expected }
+
+    totals = scenarios.read_file("in/sessions.csv") else panic("it was just written")
+    write_file("in/sessions.csv", totals.replace("{january(day)},0\n", ""))
+    expect run_command("report in") == CommandResult { stdout: expected }
+  })
+}
+
+test "only the seven days before need sessions, and a bug is back for just one day" with scenarios {
+  sessions = [1000, 0, 1000, 1000, 1000, 1000, 1000, 1000, 1000, 0, 1000]
+  courses = [
+    Course { function: "readPolicy", people: [1, 0, 0, 0, 0, 0, 0, 0, 0, 3, 3] },
+    Course { function: "onRoute", people: [1, 0, 1, 1, 1, 1, 1, 1, 1, 1, 1] },
+  ]
+  day_back = `{"day":"2027-01-10","users":3,"reports":4,"sessions":null,"groups":[`
+    + `{"id":"d10437b6ecf9ecaa","status":"returning","users":3,"reports":3,`
+    + `"users_per_1000_sessions":null,"usual_users_per_1000_sessions":0,`
+    + `"first_seen":"2027-01-01T12:00:00.000Z","first_release":"r1","fixed_in":null,`
+    + `"message":"","trace":["readPolicy (src/a.ts)"]},`
+    + `{"id":"142109f3274d15a5","status":"ongoing","users":1,"reports":1,`
+    + `"users_per_1000_sessions":null,"usual_users_per_1000_sessions":1,`
+    + `"first_seen":"2027-01-01T12:00:00.000Z","first_release":"r1","fixed_in":null,`
+    + `"message":"","trace":["onRoute (src/a.ts)"]}]}`
+  day_after = """
+    Console errors on 2027-01-11 (UTC)
+    4 reports in 2 groups, 3 users affected, 1,000 sessions
+
+    GROUP             STATUS   USERS  REPORTS  PER 1K  USUAL  FIRST IN  FIXED IN  WHERE
+    d10437b6ecf9ecaa  ongoing      3        3    3.00   0.00  r1        -         readPolicy (src/a.ts)
+    142109f3274d15a5  ongoing      1        1    1.00   1.00  r1        -         onRoute (src/a.ts)
+
+    """
+  stderr = "error-groups: warning: sessions.csv has no sessions for 2027-01-10, so there are no rates for it\n"
+  with_courses(sessions, courses, () => {
+    expect run_command("report in --day 2027-01-10 --json")
+      == CommandResult { stdout: "{day_back}\n", stderr }
+    expect run_command("report in") == CommandResult { stdout: day_after }
+  })
+}
+
+// Another bug has a report on each day up to January 9.
+fn with_whole_week(reports: [Text], scene: fn()) {
+  with_console(9, List.filled_by(9, at => sent(at + 1, "r1", "z", "4")) + reports, scene)
+}
+
+test "a merged group's members count together toward a return" with scenarios {
+  reports = [
+    sent(1, "r1", "a", "123"),
+    sent(9, "r2", "a", "123"),
+    sent(9, "r2", "b", "123"),
+    sent(9, "r2", "b", "12"),
+    sent(9, "r2", "c", "12"),
+  ]
+  expected = """
+    Group       2153b25d15e2fbb6
+    Where       readPolicy (src/a.ts)
+    Message     Oops
+    Status      returning on 2027-01-09
+    That day    3 users, 4 reports
+    Per 1k      3.00 (usual: 0.00)
+    First seen  2027-01-01T12:00:00.000Z
+    First in    r1
+    Fixed in    -
+    Merged      6a9b35f7ef531809  readPolicy (src/a.ts)
+    Trace       readPolicy (src/a.ts)
+                walkFolders (src/a.ts)
+                PolicyPage (src/a.ts)
+
+    """
+  with_whole_week(reports, () => {
+    write_file("in/merges.csv", merges_file([(id_12, id_123)]))
+    expect run_command("show in {id_12}") == CommandResult { stdout: expected }
+    expect run_command("show in {id_12} --json").stdout.contains(`"status":"returning"`)
+  })
+}
+
+test "a return needs every member clear and a listed release, but after a fix, not 3 people"
+    with scenarios {
+  unlisted = [sent(1, "r1", "a", "")] + ["a", "b", "c"].map(user => sent(9, "dev", user, ""))
+  merged = [sent(1, "r1", "a", "5"), sent(5, "r1", "a", "6")]
+    + ["a", "b", "c", "d"].map(user => sent(9, "r1", user, "5"))
+  fixed = [sent(1, "r1", "a", "7"), sent(9, "r2", "a", "7"), sent(9, "r2", "b", "7")]
+  expected = """
+    Console errors on 2027-01-09 (UTC)
+    10 reports in 4 groups, 5 users affected, 1,000 sessions
+
+    GROUP             STATUS     USERS  REPORTS  PER 1K  USUAL  FIRST IN  FIXED IN  WHERE
+    5dc18c9a8a046c7c  ongoing        4        4    4.00   0.14  r1        -         formatSize (src/a.ts)
+    d482f4d44eb05e18  ongoing        3        3    3.00   0.00  r1        -         no stack: Oops
+    bcf3347833cf8107  returning      2        2    2.00   0.00  r1        r2        DiskRow (src/a.ts)
+    142109f3274d15a5  ongoing        1        1    1.00   1.00  r1        -         onRoute (src/a.ts)
+
+    """
+  stderr = "error-groups: warning: releases.csv doesn't list dev, whose traces are untranslated\n"
+  with_whole_week(unlisted + merged + fixed, () => {
+    write_file("in/merges.csv", merges_file([("eb1483ee7a02e18c", id_5)]))
+    write_file("in/fixes.csv", "group,release\nbcf3347833cf8107,r2")
+    expect run_command("report in") == CommandResult { stdout: expected, stderr }
+  })
+}
+
+test "one report from a listed release is enough, even if it has no user" with scenarios {
+  unlisted = ["a", "b", "c"].map(user => sent(9, "dev", user, ""))
+  with_whole_week([sent(1, "dev", "a", ""), sent(9, "r1", "", "")] + unlisted, () => {
+    expect run_command("show in d482f4d44eb05e18").stdout.contains("Status      returning ")
+  })
+}
+
+test "releases older than a fix don't bring a bug back, even after a clear week" with scenarios {
+  fixes = each("{id_123},r3", "{id_12},r3", "{id_123},r1\n{id_12},r3")
+  back = ["a", "b", "c"].map(user => sent(9, "r2", user, "123"))
+  with_whole_week([sent(1, "r1", "a", "12")] + back, () => {
+    write_file("in/merges.csv", merges_file([(id_12, id_123)]))
+    expect run_command("show in {id_123}").stdout.contains("Status      returning ")
+
+    write_file("in/fixes.csv", "group,release\n{fixes}")
+    expect run_command("show in {id_123}").stdout.contains("Status      ongoing ")
+  })
+}

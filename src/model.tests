@@ -173,6 +173,7 @@ fn World.line(self, bug: Bug, merges: [Merge]) -> Line? {
   var status = "ongoing"
   if @is_fading(seen, first_day) { status = "fading" }
   if first_day == @today { status = "new" }
+  if @is_back(seen, first_day) and last_fix is none { status = "returning" }
   if last_fix is some(fix) and todays.any(burst => burst.release >= fix) { status = "returning" }
   if todays.is_empty() and status != "fading" { return none }
   Line {
@@ -185,6 +186,17 @@ fn World.line(self, bug: Bug, merges: [Merge]) -> Line? {
     trace: shown.calls.bytes.map(function => "{Char(function)} (a.ts)"),
     merged: members.filter(member => member != bug).map(member => "{member.id}").sorted(),
   }
+}
+
+// All of the model's releases are listed.
+fn World.is_back(self, seen: [Burst], first_day: Int) -> Bool {
+  if first_day == @today or people(seen, @today) < 3 { return false }
+  for day in @today - 7..@today {
+    is_known = @bursts.any(burst => burst.day == day) and @sessions(day) > 0
+    if not is_known or seen.any(burst => burst.day == day) { return false }
+  }
+
+  true
 }
 
 fn World.is_fading(self, seen: [Burst], first_day: Int) -> Bool {

@@ -1,16 +1,21 @@
 // Decides whether a group is new, returning or fading on a day.
 import time { Date }
+import ./clear_week { was_absent_all_week }
 import ./groups { Group, was_sent }
 import ./releases { Release }
 import ./trend { Trend }
 
 pub type Status = returning | new | fading | ongoing | quiet
 
+// Below this, a bug that's back after a clear week may just be a rare one.
+const min_users_to_return = 3
+
 // `releases` are those that the group was seen in, and `fixes` are those that were to fix it.
 pub fn Status.of(
   group: Group,
   day: Date,
   day_has_reports: Bool,  // in any group
+  week_is_whole: Bool,    // each of the seven days before has sessions and reports
   trend: Trend,
   releases: [Release],
   fixes: [Release],
@@ -25,8 +30,10 @@ pub fn Status.of(
     }
   }
 
-  // A bug that was never fixed can't return.
-  claim if fixes.is_empty() { result is not :returning }
+  // A bug with no recorded fix can only return after a clear week.
+  claim if fixes.is_empty() and result is :returning {
+    week_is_whole and was_absent_all_week(group, day)
+  }
 
   // One error from a release that has every fix is enough.
   claim every release in releases {
@@ -45,7 +52,18 @@ pub fn Status.of(
 
   if time.date(group.first_seen) == day { return :new }
   if day_has_reports and trend.is_fading() { return :fading }
-  if group.reports_on(day) > 0 { :ongoing } else { :quiet }
+  if group.reports_on(day) == 0 { return :quiet }
+
+  // If there's a fix, the day's errors are all from older or unlisted releases, which can't mark a
+  // return however long the bug was gone.
+  if fixes.is_empty() and week_is_whole and is_back(group, day, releases) { return :returning }
+  :ongoing
+}
+
+fn is_back(group: Group, day: Date, releases: [Release]) -> Bool {
+  group.users_on(day) >= min_users_to_return
+    and was_absent_all_week(group, day)
+    and releases.any(release => group.came_from(release.name, day))
 }
 
 fn should_be_fixed(release: Release, fixes: [Release]) -> Bool {

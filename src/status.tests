@@ -10,6 +10,7 @@ fn status_after(reports: [(Int, Int)], fixes: [Int], trend: Trend = no_trend) ->
     group,
     january(5),
     day_has_reports: true,
+    week_is_whole: false,
     trend,
     [1, 2, 3].map(release),
     fixes.map(release),
