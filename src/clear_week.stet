@@ -1,9 +1,14 @@
 // Tells whether a bug was gone for the week before a day.
 import time { Date }
-import ./groups { Group, Groups }
+import ./groups { Group, Groups, people_hit }
+import ./reports { Report }
 import ./sessions { Sessions }
+import ./trend { has_dropped }
 
 const days_in_week = 7
+
+// Below this, a bug that's back may just be a rare one.
+const min_users_to_return = 3
 
 // Whether each of the seven days before has sessions, and a report in some group. If not, a bug may
 // only seem to have been gone.
@@ -19,6 +24,7 @@ pub fn has_whole_week(groups: Groups, sessions: Sessions, day: Date) -> Bool {
 }
 
 pub spec fn is_week_on_record(groups: Groups, sessions: Sessions, day: Date) -> Bool {
+  opaque
   every days_ago in 1..8 {
     day.plus_days(-days_ago) is some(earlier)
       and sessions.on(earlier) is some(total)
@@ -27,11 +33,35 @@ pub spec fn is_week_on_record(groups: Groups, sessions: Sessions, day: Date) -> 
   }
 }
 
-pub fn was_absent_all_week(group: Group, day: Date) -> Bool {
+// Whether an older bug hit enough people that day, with no report on the seven days before.
+pub fn is_back(group: Group, day: Date) -> Bool {
+  claim result == is_back_after_gap(day, group.added)
+
+  if group.users_on(day) < min_users_to_return or time.date(group.first_seen) >= day {
+    return false
+  }
+
   for days_ago in 1..=days_in_week {
     earlier = day.plus_days(-days_ago) else return false
     if group.reports_on(earlier) > 0 { return false }
   }
 
   true
+}
+
+pub spec fn is_back_after_gap(day: Date, reports: [Report]) -> Bool {
+  opaque
+  reports.any(report => report.day() < day)
+    and people_hit(day, reports) >= 3
+    and every days_ago in 1..8 {
+      day.plus_days(-days_ago) is some(earlier)
+        and not reports.any(report => report.day() == earlier)
+    }
+}
+
+// A bug that's back isn't new, and has no rate to drop from, so it can't be fading.
+pub proof fn back_is_not_new_or_fading(group: Group, day: Date, sessions: Sessions) {
+  claim if is_back_after_gap(day, group.added) {
+    time.date(group.first_seen) < day and not has_dropped(group, day, sessions)
+  }
 }

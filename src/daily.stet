@@ -1,6 +1,8 @@
 // Works out all that a day's report says.
 import time { Date }
-import ./clear_week { has_whole_week, is_week_on_record }
+import ./clear_week {
+  has_whole_week, is_week_on_record, is_back_after_gap, back_is_not_new_or_fading,
+}
 import ./fixes { Fixes }
 import ./groups { Group, Groups, OtherMember, has_lost_users, is_earliest, people_hit, was_sent }
 import ./releases { Release, Releases }
@@ -121,21 +123,13 @@ spec fn History.names_first_release(self, entry: Entry, reports: [Report]) -> Bo
 // than none of its fixes, and it either has a fix or is back after a clear week.
 spec fn History.marks_returns(self, entry: Entry, reports: [Report]) -> Bool {
   fixes = @fixes.of(entry.id)
+  is_back = is_week_on_record(@groups, @sessions, @day) and is_back_after_gap(@day, reports)
   (entry.status is :returning)
-    == ((not fixes.is_empty() or @is_back_after_clear_week(reports)) and any report in reports {
+    == ((not fixes.is_empty() or is_back) and any report in reports {
       report.day() == @day
         and @releases.get(report.release) is some(release)
         and not fixes.any(fix => release.released_at < fix.released_at)
     })
-}
-
-spec fn History.is_back_after_clear_week(self, reports: [Report]) -> Bool {
-  reports.any(report => report.day() < @day)
-    and people_hit(@day, reports) >= 3
-    and is_week_on_record(@groups, @sessions, @day)
-    and every days_ago in 1..8 {
-      not reports.any(report => @day.plus_days(-days_ago) == report.day())
-    }
 }
 
 spec fn History.only_came_from_before(self, fix: Release, id: Str) -> Bool {
@@ -200,6 +194,7 @@ fn History.entry(self, id: Str, group: Group, day_has_reports: Bool, week_is_who
   release_names = group.releases()
   releases = @releases.oldest_first(release_names)
   trend = Trend.of(group, @day, @sessions)
+  proof back_is_not_new_or_fading(group, @day, @sessions)
 
   prove every report in group.added {
     if @releases.get(report.release) is some(release) {

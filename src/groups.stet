@@ -43,6 +43,8 @@ spec fn was_hit(user: Str, day: Date, reports: [Report]) -> Bool {
 
 // Counts each person at their first report of the day.
 pub spec fn people_hit(day: Date, reports: [Report]) -> Int {
+  claim 0 <= result <= reports.count(report => report.day() == day)
+
   report = reports.last() else return 0
   earlier = reports[..reports.size - 1]
   is_first = report.day() == day and report.user is some(user) and not was_hit(user, day, earlier)

@@ -1,14 +1,11 @@
 // Decides whether a group is new, returning or fading on a day.
 import time { Date }
-import ./clear_week { was_absent_all_week }
+import ./clear_week { is_back, is_back_after_gap }
 import ./groups { Group, was_sent }
 import ./releases { Release }
 import ./trend { Trend }
 
 pub type Status = returning | new | fading | ongoing | quiet
-
-// Below this, a bug that's back after a clear week may just be a rare one.
-const min_users_to_return = 3
 
 // `releases` are those that the group was seen in, and `fixes` are those that were to fix it.
 pub fn Status.of(
@@ -32,7 +29,7 @@ pub fn Status.of(
 
   // A bug with no recorded fix can only return after a clear week.
   claim if fixes.is_empty() and result is :returning {
-    week_is_whole and was_absent_all_week(group, day)
+    week_is_whole and is_back_after_gap(day, group.added)
   }
 
   // One error from a release that has every fix is enough.
@@ -56,14 +53,11 @@ pub fn Status.of(
 
   // If there's a fix, the day's errors are all from older or unlisted releases, which can't mark a
   // return however long the bug was gone.
-  if fixes.is_empty() and week_is_whole and is_back(group, day, releases) { return :returning }
-  :ongoing
-}
-
-fn is_back(group: Group, day: Date, releases: [Release]) -> Bool {
-  group.users_on(day) >= min_users_to_return
-    and was_absent_all_week(group, day)
+  has_returned = fixes.is_empty()
+    and week_is_whole
+    and is_back(group, day)
     and releases.any(release => group.came_from(release.name, day))
+  if has_returned { :returning } else { :ongoing }
 }
 
 fn should_be_fixed(release: Release, fixes: [Release]) -> Bool {
