@@ -33,6 +33,22 @@ pub spec fn is_week_on_record(groups: Groups, sessions: Sessions, day: Date) -> 
   }
 }
 
+pub spec fn lacks_recent_day(groups: Groups, sessions: Sessions, day: Date) -> Bool {
+  opaque
+  any missing: Date {
+    1 <= day.day_number() - missing.day_number() <= 7
+      and (sessions.on(missing) is none or not groups.were_sent_any(missing))
+  }
+}
+
+pub proof fn gap_spoils_week(groups: Groups, sessions: Sessions, day: Date) {
+  claim if lacks_recent_day(groups, sessions, day) { not is_week_on_record(groups, sessions, day) }
+
+  prove every missing: Date {
+    day.plus_days(missing.day_number() - day.day_number()) == missing
+  }
+}
+
 // Whether an older bug hit enough people that day, with no report on the seven days before.
 pub fn is_back(group: Group, day: Date) -> Bool {
   claim result == is_back_after_gap(day, group.added)

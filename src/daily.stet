@@ -1,7 +1,8 @@
 // Works out all that a day's report says.
 import time { Date }
 import ./clear_week {
-  has_whole_week, is_week_on_record, is_back_after_gap, back_is_not_new_or_fading,
+  back_is_not_new_or_fading, gap_spoils_week, has_whole_week, is_back_after_gap, is_week_on_record,
+  lacks_recent_day,
 }
 import ./fixes { Fixes }
 import ./groups { Group, Groups, OtherMember, has_lost_users, is_earliest, people_hit, was_sent }
@@ -52,6 +53,13 @@ pub fn History.daily(self) -> Daily {
     }
   }
 
+  // A day whose reports or sessions are missing never counts as a day without the bug.
+  claim every entry in result.ranking {
+    if entry.fixed_in is none and lacks_recent_day(@groups, @sessions, @day) {
+      entry.status is not :returning
+    }
+  }
+
   // No group is listed twice, and none with a report that day is left out.
   claim every j in 0..result.ranking.size {
     every i in 0..j { result.ranking[i].id != result.ranking[j].id }
@@ -61,6 +69,7 @@ pub fn History.daily(self) -> Daily {
     if group.reports_on(@day) > 0 { result.ranking.any(entry => entry.id == id) }
   }
 
+  proof gap_spoils_week(@groups, @sessions, @day)
   var ranking = @entries()
   ranking.retain(entry => entry.reports > 0 or entry.status is :fading)
   ranking.sort_by(entry => (-entry.users, -entry.reports, entry.id[..]))

@@ -63,3 +63,17 @@ pub fn Status.of(
 fn should_be_fixed(release: Release, fixes: [Release]) -> Bool {
   not fixes.is_empty() and fixes.all(fix => fix.released_at <= release.released_at)
 }
+
+// A clear week only turns an ongoing group into a returning one.
+pub proof fn only_ongoing_changes(
+  group: Group,
+  day: Date,
+  day_has_reports: Bool,
+  trend: Trend,
+  releases: [Release],
+  fixes: [Release],
+) {
+  spec without_rule = Status.of(group, day, day_has_reports, false, trend, releases, fixes)
+  spec with_rule = Status.of(group, day, day_has_reports, true, trend, releases, fixes)
+  claim with_rule == without_rule or (without_rule is :ongoing and with_rule is :returning)
+}
