@@ -104,6 +104,14 @@ test "on each day around its spikes, a bug fades just when the model says" (seed
   for today in 1..=10 { check_against_model(World.with_spikes(seed, today)) }
 }
 
+test "after a gap, a bug returns just when the model says" (seed: u64) with scenarios {
+  for today in 8..=10 {
+    world = World.with_gaps(seed, today)
+    check_against_model(world)
+    check_against_model(world, [Merge { group: :first, into: :second }])
+  }
+}
+
 test "show prints one group, and takes a fix into account" with scenarios {
   expected = """
     Group       794787809cd33892

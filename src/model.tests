@@ -53,6 +53,32 @@ pub fn World.with_spikes(seed: u64, today: Day) -> World {
   World { bursts, fixes: [], traffic, today }
 }
 
+// Two bugs that are mostly gone from day 2 until `today`, and a third that's seen on most days. A
+// World that's drawn whole seldom has a clear week.
+pub fn World.with_gaps(seed: u64, today: Day) -> World {
+  var rng = random.new(seed), bursts = List<Burst>(), traffic: [Few; 10] = [1; 10]
+  for day in 1..=10 {
+    if rng.below(20) == 0 { traffic[day - 1] = 0 }
+    if rng.below(20) > 0 {
+      bursts.push(Burst { ..plain_burst(day, first_user: 0, spread: 0), bug: :third })
+    }
+
+    for bug in [Bug.first, Bug.second] {
+      is_seen = day == 1 or day == today or rng.below(20) == 0
+      if not is_seen { continue }
+      for _ in 0..rng.below(16) {
+        burst = plain_burst(day, first_user: rng.below(4), spread: 0)
+        bursts.push(Burst { ..burst, bug, release: 1 + rng.below(2) })
+      }
+    }
+  }
+
+  var fixes = List<(Bug, ReleaseNumber)>()
+  if rng.below(2) == 0 { fixes.push((:first, 3)) }
+  if rng.below(4) == 0 { fixes.push((:second, 2)) }
+  World { bursts, fixes, traffic, today }
+}
+
 fn plain_burst(day: Day, first_user: Few, spread: Few) -> Burst {
   Burst { bug: :first, day, release: 1, first_user, spread, recursion: 0, is_chrome: false }
 }

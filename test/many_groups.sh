@@ -43,3 +43,15 @@ for order in cat 'sort -r'; do
   run suggest in
   test "$(cat out)" = group,into
 done
+
+# Every group is back after a clear week. The one bug that was seen in that week is read last.
+rm in/merges.csv in/fixes.csv
+for user in a b c; do
+  sed "s/2027-01-05/2027-01-13/; s/\"user\":\"u/&$user/" in/reports/a.jsonl
+done > in/reports/b.jsonl
+for day in 06 07 08 09 10 11 12; do
+  echo "2027-01-$day,1000000" >> in/sessions.csv
+  echo "{\"time\":\"2027-01-${day}T12:00:00Z\",\"release\":\"r1\"}"
+done > in/reports/c.jsonl
+run report in --day 2027-01-13
+test "$(grep -cE '^[0-9a-f]{16} +returning +3 +3 ' out)" -eq 100000
