@@ -24,11 +24,23 @@ oldest release that the group has come from. A group has the first status that f
 
 | Status | Meaning |
 |-|-|
-| returning | That day, it came from the release of its newest fix, or from a later one. |
+| returning | That day, it came from the release of its newest fix, or from a later one. Or it has no recorded fix, and is back after a clear week. |
 | new | Its first report is on that day. |
 | fading | Its rate is half the usual one or less, the usual rate would have hit at least 3 people, and it hasn't picked up. |
 | ongoing | It has reports that day. |
 | quiet | It has none, and isn't in the ranking. |
+
+A group is **back after a clear week** if all of these hold:
+- Its first report is before that day, and it has none, with or without a user, on the seven days before.
+- Each of those seven days has sessions above 0, and a report in some group. Otherwise there's no telling
+  that the bug was gone. The day itself needs no sessions.
+- It hit at least 3 people that day, as USERS counts them.
+- At least one of its reports that day is from a release in releases.csv.
+
+Each day is judged by itself, so on the next one, the week before is no longer clear. A group with a
+recorded fix goes by that alone, since errors from releases older than a fix never mark it as returning.
+One report is enough for a day to count, so if some of the week's were lost or skipped, a bug that was
+only in those looks as if it was gone.
 
 A group has **picked up** if it hit at least 3 people that day, at more than twice the rate of any one
 day after its worst. Only the days in its usual rate count. The worst is the one with the highest rate,
@@ -63,6 +75,9 @@ The last group above isn't really new. It's the second one's bug, with a stack t
 group,into
 73ce9912bdd9dfd9,a2e06c2857c1c352
 ```
+
+**Don't redirect `suggest` into merges.csv.** `>` empties the file before it's read, and `>>` repeats the
+header. Copy in the rows that you want.
 
 **Check each suggestion,** with `show`, since different bugs can begin alike. **Renames aren't
 suggested,** so if a function or its file is renamed, write that row yourself. Once those two lines are
@@ -117,8 +132,7 @@ CSV file begins with its column names. Times are RFC 3339, and days are in UTC.
 | `framework.txt` (optional) | A pattern on each line, in place of the default `*node_modules/*`. It's matched with the whole of a frame's source, or if it's untranslated, of its URL without a query or fragment. Changing these can change groups' ids. |
 
 A release's age is its time in releases.csv, so releases form one line. A hotfix of an old branch that
-ships after a fix is taken to contain that fix. Fixes are recorded by hand in fixes.csv, and a bug with
-none there is never "returning", however long it was quiet.
+ships after a fix is taken to contain that fix. Fixes are recorded by hand in fixes.csv.
 
 In a table of symbols, `script` is the script's URL, or what follows any of its slashes. A query or
 fragment is ignored. Positions count from 1, and include both ends. Functions may nest, and the
@@ -181,8 +195,10 @@ Their people are added together, and one of them can mark the other as returning
 ## What's proved, and what's tested
 
 Proved of each entry in the ranking, and of the one that `show` finds, from the reports in its group:
-- It's returning just when it has a fix, and one of that day's errors came from a listed release that
+- If it has a fix, it's returning just when one of that day's errors came from a listed release that
   has all its fixes. So errors from releases older than a fix never mark it as returning.
+- If it has none, it's returning just when it's back after a clear week. So it never is if one of the
+  seven days before has no sessions, or no report in any group.
 - Otherwise, it's new just when its earliest report is on that day.
 - It counts each of that day's reports, and each person once.
 - FIXED IN is its newest fix. FIRST IN is a release that it came from, and it came from no listed one
@@ -196,6 +212,7 @@ Proved of each entry in the ranking, and of the one that `show` finds, from the 
 - It's quiet if no group has a report that day.
 
 Also proved:
+- The only status that the rule about a clear week changes is ongoing, and only to returning.
 - Adding a report counts it once, in the group that its trace is merged into, and changes no other group.
   So the rules above hold for a merged group, over all its members' reports and fixes.
 - The two ids in a row of merges.csv are in one group, and an id that no row merges into another stays
@@ -224,7 +241,7 @@ Also proved:
 
 These proofs start from the reports, stacks and rows as they were read, and stop at the entries. All
 else is only tested, including reading the folder and the stacks, which day a report falls on, looking
-up a day's sessions, the day's total of people, the order of ties, the warnings and the printing. Three
-tests compare whole rankings with a model that knows each error's true bug, one of them with merges, and
+up a day's sessions, the day's total of people, the order of ties, the warnings and the printing. Four
+tests compare whole rankings with a model that knows each error's true bug, two of them with merges, and
 another compares suggestions with a slow model. The Firefox and Safari stacks in the tests are written
 by hand, and so are Chrome's odd names, quoted stacks and overflows.
