@@ -195,53 +195,58 @@ Their people are added together, and one of them can mark the other as returning
 ## What's proved, and what's tested
 
 Proved of each entry in the ranking, and of the one that `show` finds, from the reports in its group:
-- If it has a fix, it's returning just when one of that day's errors came from a listed release that
-  has all its fixes. So errors from releases older than a fix never mark it as returning.
-- If it has none, it's returning just when it's back after a clear week. So it never is if one of the
+- With a recorded fix, it's returning just when one of that day's errors came from the release of its
+  newest fix, or a later listed one. So errors from releases older than a fix never mark it as returning.
+- With no recorded fix, it's returning just when it's back after a clear week. So it isn't if one of the
   seven days before has no sessions, or no report in any group.
-- Otherwise, it's new just when its earliest report is on that day.
+- If it isn't returning, it's new just when its earliest report is on that day.
 - It counts each of that day's reports, and each person once.
 - FIXED IN is its newest fix. FIRST IN is a release that it came from, and it came from no listed one
   that's older.
-- It's only fading if one of the seven days before had a higher rate than that day would have with one
-  more person hit. The drop's thresholds, and that one which meets them is marked, are only tested.
-- It's never fading if it has picked up. In this rule and the last, each of that day's reports with no
-  user counts as a person. Reading an empty user as none is only tested.
+- It's only fading if its rate is below that of one of the seven days before, and would be even with one
+  more person hit. That the rate has to halve, that the usual rate has to mean 3 people, and that every
+  such group is marked and listed, are only tested.
+- It's never fading if it has picked up. In both rules on fading, each of that day's reports with no user
+  counts as a person. Reading an empty user as none is only tested.
 - If it isn't fading, it still isn't once the user is taken off any of its reports that day. That those
   reports stay in the same group is only tested.
 - It's quiet if no group has a report that day.
 
 Also proved:
-- The only status that the rule about a clear week changes is ongoing, and only to returning.
+- A clear week can turn an ongoing group into a returning one, and changes no other status.
 - Adding a report counts it once, in the group that its trace is merged into, and changes no other group.
   So the rules above hold for a merged group, over all its members' reports and fixes.
 - The two ids in a row of merges.csv are in one group, and an id that no row merges into another stays
   as it is. That unrelated chains stay apart, and that just the faulty files are refused, are only tested.
 - A group's trace is one of its members'. Which one, and the list under "Merged", are only tested.
-- Adding any of the suggested rows can't merge an id into two, or make a loop. A group is only suggested
-  for one with an outline that equals or begins with each of its own. Working out the outlines, the rest
-  of what's suggested, and that nothing is once all the rows are added, are only tested.
-- The ranking has each group with a report that day, once, and its counts add up to all that the groups
-  hold for that day. No group is ranked above one that affected more people.
+- Adding any of the suggested rows can't merge an id into two, or make a loop. If merging A into B is
+  suggested, each of A's outlines is the start, or the whole, of one of B's. The rest is only tested:
+  working out outlines and owners, that no suggestion is missed, and that adding them all leaves no more.
+- The ranking lists each group with a report that day once, and its REPORTS add up to all of that day's
+  reports. No group is ranked above one that affected more people.
 - Looking up a release gives what its own row says, and a group's fixes are those in its members' rows,
   once the CSV has been read.
 - A report is only translated with a table that was loaded under its own release's name. Each frame of
-  its trace is a place in its stack, and a name only comes from a row that covers that place. Reading
-  the right file, and finding the innermost row, are only tested.
+  its trace is a place in its stack, and only gets a name that the table has for that place. Building the
+  table from the right file, choosing the script, and finding the innermost function are only tested.
 - If a stack has one of the console's own frames, its trace has no framework frames. Unless it's a stack
   overflow, the trace keeps the console's first and last frames, and all of them if none repeats. Any
   frame that no pattern matches counts as the console's. Matching the patterns, and recognizing an
   overflow, are only tested.
-- Collapsing recursion leaves no function twice, keeps both ends, and doesn't change a trace with no
-  recursion. What's kept comes from the stack, in its order, and each function in it called the one
-  before, once the framework's frames are gone.
-- Going round a cycle of calls more times collapses to the same trace. So does any route from a function
-  back to itself, apart from the case above. That's proved of collapsing alone: that whole reports of one
-  bug then share a group is only tested, as is grouping stack overflows.
 
-These proofs start from the reports, stacks and rows as they were read, and stop at the entries. All
-else is only tested, including reading the folder and the stacks, which day a report falls on, looking
-up a day's sessions, the day's total of people, the order of ties, the warnings and the printing. Four
-tests compare whole rankings with a model that knows each error's true bug, two of them with merges, and
-another compares suggestions with a slow model. The Firefox and Safari stacks in the tests are written
+Proved of the step that collapses recursion, taken by itself:
+- It leaves no function twice, keeps both ends, and doesn't change a trace with no recursion. What's kept
+  is in the same order, and each function in it called the one before.
+- Going round a cycle of calls more times gives the same trace. So does any route from a function back to
+  itself, unless it passes through the function that threw, or another between that and the recursion.
+
+**That one bug's reports share a group, and that different bugs' don't, is only tested.** That includes
+collapsing each report's trace, giving different traces different ids, and grouping stack overflows and
+reports with no stack.
+
+The proofs start from the reports, stacks and rows as they were read, and stop before anything is printed.
+All else is only tested, including reading the folder and the stacks, which day a report falls on, looking
+up a day's sessions, PER 1K and USUAL, the totals above the ranking, the order of ties and the warnings.
+Four tests compare whole rankings with a model that knows each error's true bug, two of them with merges,
+and another compares suggestions with a slow model. The Firefox and Safari stacks in the tests are written
 by hand, and so are Chrome's odd names, quoted stacks and overflows.
