@@ -1083,3 +1083,38 @@ test "releases older than a fix don't bring a bug back, even after a clear week"
     expect run_command("show in {id_123}").stdout.contains("Status      ongoing ")
   })
 }
+
+test "a report whose release is over 255 bytes is skipped, and that name isn't printed"
+    with scenarios {
+  longest = "v".repeat(255)
+  reports = [
+    sent(1, "r1", "a", ""),
+    sent(1, longest, "b", ""),
+    line_with_stack(1, "c", "v".repeat(256), []),
+    line_with_stack(1, "d", "é".repeat(128), []),
+  ]
+  stdout = """
+    Console errors on 2027-01-01 (UTC)
+    2 reports in 1 group, 2 users affected, 1,000 sessions
+
+    GROUP             STATUS  USERS  REPORTS  PER 1K  USUAL  FIRST IN  FIXED IN  WHERE
+    d482f4d44eb05e18  new         2        2    2.00      -  r1        -         no stack: Oops
+
+    """
+  stderr = """
+    error-groups: warning: reports/a.jsonl: skipped 2 lines, starting with line 3: "release": can't be over 255 bytes
+    error-groups: warning: releases.csv doesn't list {longest}, whose traces are untranslated
+
+    """
+  with_console(1, reports, () => {
+    expect run_command("report in") == CommandResult { exit_code: 1, stdout, stderr }
+  })
+}
+
+test "a release of over 255 bytes in releases.csv doesn't stop the run" with scenarios {
+  with_folder(two_bugs(), () => {
+    without = run_command("report in")
+    write_file("in/releases.csv", "{releases_file}\n{"v".repeat(256)},2026-12-04T00:00:00Z")
+    expect run_command("report in") == without
+  })
+}
