@@ -6,6 +6,10 @@ pub data Report { time: Moment, release: ReleaseName, user: Text?, message: Text
 
 pub type ReleaseName = Text where not it.is_blank(), "can't be blank"
 
+// Each untranslated frame has a copy of its release's name. With no limit on that, a report's cost
+// could grow with the square of its size.
+pub type ShortReleaseName = ReleaseName where it.size <= 255, "can't be over 255 bytes"
+
 Report is Json
 
 pub fn Report.parse(line: [u8]) -> Report {

@@ -4,14 +4,14 @@ import json { Json }
 import sha256
 import ./framework { Framework }
 import ./recursion
-import ./reports { Report }
+import ./reports { Report, ShortReleaseName }
 import ./stack { Location, Position }
 import ./symbols { Function, Table }
 
 // An untranslated frame names its release, since the same position is other code in another one.
 pub type Frame =
   | translated(Function)
-  | untranslated(release: Text, script: Text, position: Position)
+  | untranslated(release: ShortReleaseName, script: Text, position: Position)
 
 // Reports with equal signatures are in one group. Only merges.csv joins those with different ids.
 pub type Signature =
