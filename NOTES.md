@@ -25,6 +25,8 @@ that, so it stays ongoing. A clear week therefore only marks a group with no rec
     suggested for that day.
 15. A day whose reports or sessions are missing never counts as a day without the bug.
 16. A clear week only ever turns an ongoing group into a returning one, and changes no other answer.
+17. A report costs time and memory roughly in proportion to its size, even if several of its fields are
+    large.
 
 ## Other rules
 - The message and the error's type don't affect the group, since browsers word them differently. Nor
@@ -43,6 +45,7 @@ that, so it stays ongoing. A clear week therefore only marks a group with no rec
 - Reports from a release with no table, or one that isn't in releases.csv, are grouped untranslated,
   with a warning. An unlisted release never marks a bug as returning by itself, though its people count
   toward the 3 after a clear week. It's named as the first release only if the group has no listed one.
+- releases.csv may list a name of over 255 bytes, though that release's reports are all skipped.
 - A report with a missing or empty user counts as a report, but not as a person, except in deciding
   whether a group is fading on that report's day.
 - Reports after the chosen day are ignored. Fixes aren't, even if they were released later. So recording

@@ -131,6 +131,9 @@ CSV file begins with its column names. Times are RFC 3339, and days are in UTC.
 | `merges.csv` (optional) | `group,into`: a group's id, and the id of the group that it joins. |
 | `framework.txt` (optional) | A pattern on each line, in place of the default `*node_modules/*`. It's matched with the whole of a frame's source, or if it's untranslated, of its URL without a query or fragment. Changing these can change groups' ids. |
 
+A report whose `release` is over 255 bytes is skipped like any faulty line, with a warning that leaves
+out the name, and exit code 1. Its other fields have no limit.
+
 A release's age is its time in releases.csv, so releases form one line. A hotfix of an old branch that
 ships after a fix is taken to contain that fix. Fixes are recorded by hand in fixes.csv.
 

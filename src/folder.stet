@@ -8,7 +8,7 @@ import ./framework { Framework }
 import ./groups { Groups }
 import ./merges { Merges }
 import ./releases { Releases }
-import ./reports { Report }
+import ./reports { Report, ShortReleaseName }
 import ./sessions { Sessions }
 import ./signature { Signature }
 import ./symbols { Table }
@@ -117,7 +117,7 @@ fn Loader.add(edit self, folder: Path, report: Report) {
   @groups.add(Signature.of(report, @tables[report.release], @framework), report)
 }
 
-fn Loader.read_table(edit self, folder: Path, release: Str) -> Table {
+fn Loader.read_table(edit self, folder: Path, release: ShortReleaseName) -> Table {
   claim if succeeds { result.release == release }
 
   // Anyone can send a report, so only a listed release gets to name a file.

@@ -2,7 +2,13 @@
 import json { Json }
 import time
 
-pub data Report { time: Moment, release: ReleaseName, user: Text?, message: Text?, stack: Text? }
+pub data Report {
+  time: Moment,
+  release: ShortReleaseName,
+  user: Text?,
+  message: Text?,
+  stack: Text?,
+}
 
 pub type ReleaseName = Text where not it.is_blank(), "can't be blank"
 

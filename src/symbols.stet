@@ -1,5 +1,6 @@
 // One release's table for translating positions in compressed scripts into function names.
 import csv
+import ./reports { ShortReleaseName }
 import ./stack { Location, Position }
 
 // A function as its author wrote it. `source` is the file that it's in.
@@ -16,7 +17,11 @@ fn Span.covers(self, position: Position) -> Bool { @start <= position and positi
 // of the span directly around it.
 type Script { spans: List<Span>, parents: List<Size?> }
 
-pub type Table { pub readonly release: Text, scripts: Map<Text, Script>, max_name_size: Size }
+pub type Table {
+  pub readonly release: ShortReleaseName,
+  scripts: Map<Text, Script>,
+  max_name_size: Size,
+}
 
 type Name = Text where not it.is_blank(), "can't be blank"
 type Ordinal = Int where it >= 1, "must be 1 or more"
@@ -47,9 +52,11 @@ pub SameScript is Shown {
   fn text(self) -> LogLine { "{@script} is listed with different queries or fragments" }
 }
 
-pub fn Table.empty(release: Str) -> Table { Table { release, scripts: Map(), max_name_size: 0 } }
+pub fn Table.empty(release: ShortReleaseName) -> Table {
+  Table { release, scripts: Map(), max_name_size: 0 }
+}
 
-pub fn Table.parse(release: Str, text: Str) -> Table {
+pub fn Table.parse(release: ShortReleaseName, text: Str) -> Table {
   var spans_by_script = Map<Text, List<Span>>()
   for row in csv.decode<Row>(text, ',') {
     spans_by_script.get_or_insert(row.script, []).push(Span {
