@@ -1118,3 +1118,54 @@ test "a release of over 255 bytes in releases.csv doesn't stop the run" with sce
     expect run_command("report in") == without
   })
 }
+
+test "errors with no stack whose messages are different JSON are different groups" with scenarios {
+  reports = [
+    sent(1, "r1", "a", "", `{"code":403,"error":"PermissionDenied"}`),
+    sent(2, "r1", "a", "", `{"code":401,"error":"PermissionDenied"}`),
+    sent(2, "r2", "b", "", `{"code":429,"error":"QuotaExceeded"}`),
+    sent(2, "r2", "c", "", `{"code":429,"error":"QuotaExceeded"}`),
+    sent(2, "r2", "d", "", `{"code":429,"error":"QuotaExceeded"}`),
+    sent(2, "r2", "e", "", `No disk "vol-1" found`),
+    sent(2, "r2", "f", "", `No disk "vol-22" found`),
+  ]
+  expected = [
+    "Console errors on 2027-01-02 (UTC)",
+    "6 reports in 3 groups, 6 users affected, 1,000 sessions",
+    "",
+    "GROUP             STATUS   USERS  REPORTS  PER 1K  USUAL  FIRST IN  FIXED IN  WHERE",
+    `75f537ab8c8105b5  new          3        3    3.00      -  r2        -         no stack: {"code"#"error":"QuotaExceeded"}`,
+    "56c1b8f2ec3d5ebc  new          2        2    2.00      -  r2        -         no stack: No disk # found",
+    `de86709487e363e9  ongoing      1        1    1.00   1.00  r1        r2        no stack: {"code"#"error":"PermissionDenied"}`,
+    "",
+  ]
+  with_console(2, reports, () => {
+    write_file("in/fixes.csv", "group,release\nde86709487e363e9,r2")
+    expect run_command("report in") == CommandResult { stdout: expected.join("\n") }
+  })
+}
+
+test "a message with few spaces or none loses only its ids" with scenarios {
+  reports = [
+    sent(1, "r1", "a", "", "无法删除S3存储桶"),
+    sent(1, "r1", "b", "", "无法删除logs-2027存储桶"),
+    sent(1, "r1", "c", "", "无法删除logs-2027存储桶"),
+    sent(1, "r1", "d", "", "无法删除logs-2027存储桶"),
+    sent(1, "r1", "e", "", "EC2实例启动失败"),
+    sent(1, "r1", "f", "", `Error 500: {"id":"req/a1","error":"Disk full"}`),
+    sent(1, "r1", "g", "", `Error 507: {"id":"b2:x","error":"Disk full"}`),
+  ]
+  expected = [
+    "Console errors on 2027-01-01 (UTC)",
+    "7 reports in 3 groups, 7 users affected, 1,000 sessions",
+    "",
+    "GROUP             STATUS  USERS  REPORTS  PER 1K  USUAL  FIRST IN  FIXED IN  WHERE",
+    "1e528bd6de2ad491  new         4        4    4.00      -  r1        -         no stack: 无法删除#存储桶",
+    `f65c260e30a46a7b  new         2        2    2.00      -  r1        -         no stack: Error # {"id":"#","error":"Disk full"}`,
+    "d28da2d774bdf849  new         1        1    1.00      -  r1        -         no stack: #实例启动失败",
+    "",
+  ]
+  with_console(1, reports, () => {
+    expect run_command("report in") == CommandResult { stdout: expected.join("\n") }
+  })
+}
