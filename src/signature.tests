@@ -217,6 +217,34 @@ test "with no stack, the message is compared without its ids" {
     == :no_stack("No disk # after #")
 }
 
+// What can stand between the pieces of a message that has no spaces.
+table Divider | text: Str {
+  quote       | `"`
+  accented    | "é"
+  chinese     | "桶"
+  wide_digit  | "３"
+  emoji       | "💥"
+}
+
+table Piece | text: Str | is_id: Bool {
+  empty     | ""        | false
+  name      | "Denied"  | false
+  symbols   | ":[],"    | false
+  number    | ":403,"   | true
+  resource  | "vol-0a"  | true
+}
+
+test "JSON and text outside ASCII keep all but their ids" (parts: List<(Divider, Piece)>) {
+  text = parts.map(((divider, piece)) => divider.text + piece.text).join("")
+  kept = parts
+    .map(((divider, piece)) => divider.text + if piece.is_id { "#" } else { piece.text })
+    .join("")
+  for start in [`{"error":`, "失败"] {
+    expect sign(Table.empty("r1"), [], "HTTP 500 {start}{text} \"vol-1\"")
+      == :no_stack("HTTP # {start}{kept} #")
+  }
+}
+
 test "ids that people have recorded stay the same" {
   expect Signature.calls(own_frames("a")).id() == "d3d60076d5d83ec6"
   expect sign(Table.empty("r1"), [10]).id() == "ad45dabed5dcb8af"
