@@ -35,7 +35,6 @@ that, so it stays ongoing. A clear week therefore only marks a group with no rec
 - Whole lines at the top of Chrome's stack that repeat the report's message aren't frames, unless the
   message is a copy of the whole stack.
 - A trace that's all framework frames keeps them.
-- A report with no frames is grouped by its message, ignoring each word that has a digit.
 - Collapsing recursion drops everything between a function's first and last frames.
 - A stack overflow, known by its message or its stack's first line, is grouped by the set of functions
   in its outermost cycle. Of over 128 frames, only the middle half is searched. Of fewer, the innermost

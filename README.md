@@ -145,6 +145,19 @@ such as `DiskRow/onClick`.
 Two million reports (1.3 GB) in 1,000 groups took 11 seconds and 72 MB. Memory grows with the tables,
 the groups, and the people in each group on each day.
 
+## When the message matters
+
+**A report with no frames** is grouped by its message, in which each word with a digit becomes `#`. If a
+word has `":` or a character outside ASCII, it's first cut into pieces at its double quotes and at those
+characters. They're kept, and only each piece with a digit becomes `#`. Only 0 to 9 are digits, and only
+ASCII white space ends a word.
+
+| Message | Grouped by |
+|-|-|
+| `No disk "vol-1" found` | `No disk # found` |
+| `{"code":403,"error":"PermissionDenied"}` | `{"code"#"error":"PermissionDenied"}` |
+| `无法删除S3存储桶` | `无法删除#存储桶` |
+
 ## When one bug is still several groups
 
 Reports are one group if the same functions are left on their stacks, whatever the browser, release,
@@ -169,6 +182,8 @@ until you merge them.
   object, walk` isn't grouped with `list, walk`.
 - **Callers beyond an `await`.** They're kept, so a stack without them doesn't match one that has them.
 - **A stack that's all framework frames.** They're kept, so they have to match.
+- **An error with no frames, whose message varies** by browser or language, or has a name or an id with
+  no digit. So does an id's part that's outside ASCII, or cut off from its digits, as in `résumé-1.pdf`.
 - **A message that quotes another error's stack, if the report doesn't have it whole.** Chrome puts the
   message in `error.stack`, and only the report's `message` shows where it ends. If that's missing, cut
   or reworded, the quoted frames join the trace there, and not in other browsers.
@@ -184,6 +199,9 @@ until you merge them.
 Their people are added together, and one of them can mark the other as returning.
 
 - **They throw in the same function, with the same callers.** The message and the position don't count.
+- **They have no frames, and their messages differ only in words or pieces with a digit,** as `status 403`
+  and `status 500` do, or `{"code":403}` and `{"code":429}`. An ASCII word with no `":`, such as
+  `code=403&error=Denied`, is never cut. Reports with no frames and no message are all one group.
 - **They differ only between two calls of one helper,** which looks like recursion, as `assert, guard,
   saveDisk, guard` and `assert, guard, deleteUser, guard` do. Add the helper's source to framework.txt.
 - **One is a stack overflow whose nine-frame cycle looks like the other's shorter one,** in Chrome's ten

@@ -30,7 +30,7 @@ expect_quick() {
   grep -qF '1 report in 1 group' out
 }
 
-for piece in / @ : @a: :// '?' '#' ' (' ': ' 'at ' '\n' '\n at ' 1 node_modules; do
+for piece in / @ : @a: :// '?' '#' ' (' ': ' 'at ' '\n' '\n at ' 1 node_modules '\":1' é1; do
   for fields in \
     '"stack":"t@https://%a.js:1:1"' \
     '"stack":"%@https://c.example/a.js:1:1"' \
