@@ -1169,3 +1169,44 @@ test "a message with few spaces or none loses only its ids" with scenarios {
     expect run_command("report in") == CommandResult { stdout: expected.join("\n") }
   })
 }
+
+test "a day whose reports were lost isn't in the usual rate" with scenarios {
+  (people, totals, rates) = each(
+    ([20, 20, 20, 20, 20, 20, 0, 4], "4 reports in 1 group, 4 users", "4        4    4.00  20.00"),
+    ([0, 0, 0, 4, 4, 4, 0, 2], "2 reports in 1 group, 2 users", "2        2    2.00   4.00"),
+  )
+  expected = """
+    Console errors on 2027-01-08 (UTC)
+    {totals} affected, 1,000 sessions
+
+    GROUP             STATUS  USERS  REPORTS  PER 1K  USUAL  FIRST IN  FIXED IN  WHERE
+    d10437b6ecf9ecaa  fading      {rates}  r1        -         readPolicy (src/a.ts)
+
+    """
+  with_courses([1000; 8], [Course { function: "readPolicy", people: people[..] }], () => {
+    expect run_command("report in") == CommandResult { stdout: expected }
+  })
+}
+
+test "a bug doesn't pick up from a lost day, but one report makes that day count" with scenarios {
+  courses = [
+    Course { function: "readPolicy", people: [8, 8, 0, 3] },
+    Course { function: "onRoute", people: [2, 0, 0, 1] },
+  ]
+  expected = """
+    Console errors on 2027-01-04 (UTC)
+    4 reports in 2 groups, 3 users affected, 1,000 sessions
+
+    GROUP             STATUS   USERS  REPORTS  PER 1K  USUAL  FIRST IN  FIXED IN  WHERE
+    d10437b6ecf9ecaa  fading       3        3    3.00   8.00  r1        -         readPolicy (src/a.ts)
+    142109f3274d15a5  ongoing      1        1    1.00   1.00  r1        -         onRoute (src/a.ts)
+
+    """
+  with_courses([1000; 4], courses, () => {
+    expect run_command("report in") == CommandResult { stdout: expected }
+
+    write_file("in/reports/b.jsonl", `{"time":"2027-01-03T12:00:00Z","release":"dev"}`)
+    details = run_command("show in {id_1}").stdout
+    expect details.contains("Status      ongoing ") and details.contains("(usual: 5.33)")
+  })
+}
