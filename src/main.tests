@@ -112,6 +112,29 @@ test "after a gap, a bug returns just when the model says" (seed: u64) with scen
   }
 }
 
+test "it makes no difference whether earlier days with no reports are in sessions.csv" (
+  drawn: World,
+  seed: u64,
+) with scenarios {
+  for world in [drawn, World.with_spikes(seed, 10), World.with_gaps(seed, 10)] {
+    scenarios.run(main, autostart: false, () => {
+      files = world.files([])
+      for name, text in files { write_file("in/{name}", text) }
+      command = "report in --json --day {january(world.today)}"
+      with_every_day = run_command(command)
+      expect with_every_day.exit_code == 0
+
+      var totals = files["sessions.csv"]
+      for day in 1..world.today {
+        if world.has_reports(day) { continue }
+        totals = totals.lines().filter(row => not row.starts_with("{january(day)},")).join("\n")
+        write_file("in/sessions.csv", totals)
+        expect run_command(command) == with_every_day
+      }
+    })
+  }
+}
+
 test "show prints one group, and takes a fix into account" with scenarios {
   expected = """
     Group       794787809cd33892

@@ -169,6 +169,10 @@ fn Burst.lines(self) -> List<Text> {
 
 fn World.sessions(self, day: Int) -> Int { @traffic[day - 1] * 100 }
 
+pub fn World.has_reports(self, day: Int) -> Bool { @bursts.any(burst => burst.day == day) }
+
+fn World.is_known(self, day: Int) -> Bool { @has_reports(day) and @sessions(day) > 0 }
+
 fn people(bursts: [Burst], day: Int) -> Int {
   everyone = bursts.filter(burst => burst.day == day).flat_map(burst => burst.users())
   Set.of(everyone).count(user => user != 0)
@@ -218,20 +222,19 @@ fn World.line(self, bug: Bug, merges: [Merge]) -> Line? {
 fn World.is_back(self, seen: [Burst], first_day: Int) -> Bool {
   if first_day == @today or people(seen, @today) < 3 { return false }
   for day in @today - 7..@today {
-    is_known = @bursts.any(burst => burst.day == day) and @sessions(day) > 0
-    if not is_known or seen.any(burst => burst.day == day) { return false }
+    if not @is_known(day) or seen.any(burst => burst.day == day) { return false }
   }
 
   true
 }
 
 fn World.is_fading(self, seen: [Burst], first_day: Int) -> Bool {
-  if @sessions(@today) == 0 or not @bursts.any(burst => burst.day == @today) { return false }
+  if not @is_known(@today) { return false }
   no_user = seen.count(burst => burst.day == @today and burst.users().has(0))
   hit_today = people(seen, @today) + no_user
   var users = 0, sessions = 0, worst_rate = 0, has_doubled = false
   for day in 1..@today {
-    if day < first_day or day < @today - 7 or @sessions(day) == 0 { continue }
+    if day < first_day or day < @today - 7 or not @is_known(day) { continue }
     users += people(seen, day)
     sessions += @sessions(day)
     rate = @rate(people(seen, day), day)
