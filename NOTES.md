@@ -27,6 +27,7 @@ that, so it stays ongoing. A clear week therefore only marks a group with no rec
 16. A clear week only ever turns an ongoing group into a returning one, and changes no other answer.
 17. A report costs time and memory roughly in proportion to its size, even if several of its fields are
     large.
+18. Whether an earlier day with no reports at all is in sessions.csv changes nothing in the ranking.
 
 ## Other rules
 - The message and the error's type don't affect the group, since browsers word them differently. Nor
@@ -51,8 +52,7 @@ that, so it stays ongoing. A clear week therefore only marks a group with no rec
   a later fix for a bug that came back after a clear week makes it ongoing on that day.
 - A day's reports are missing if no group has one that day. A skipped line or file belongs to no day.
 - Groups that affected equally many people are ranked by reports, and then by id.
-- The usual rate leaves out days before the group's first report, and days with no sessions. On a day
-  with no sessions, nothing is fading.
+- On a day with no sessions, nothing is fading.
 - A group's message is that of its earliest report.
 - A trace's id depends only on what it's grouped by, and mustn't change between versions. A merged group
   has the id at the end of its chain.

@@ -55,6 +55,10 @@ fading.
 On **a day with no reports at all,** every group is quiet, and there's a warning. Once any group has a
 report that day, one with none can fade, even if the rest of the day's reports are still to arrive.
 
+**An earlier day with no report in any group** is taken to be lost. It's left out of USUAL, fading and
+picking up, as are days with no sessions and days before the group's first report. So a day that really
+had no errors is left out too. One report in any group makes a day count, even if the rest were lost.
+
 To see one group's trace, another day, or JSON:
 
     tmp/error-groups show example 5ca82d8e5fd3669b

@@ -113,7 +113,8 @@ spec fn History.marks_new(self, entry: Entry, reports: [Report]) -> Bool {
 // picked up is never marked so.
 spec fn History.marks_fading(self, entry: Entry, group: Group) -> Bool {
   match entry.status {
-    :fading => has_dropped(group, @day, @sessions) and not has_picked_up(group, @day, @sessions)
+    :fading =>
+      has_dropped(group, @day, @sessions) and not has_picked_up(group, @day, @sessions, @groups)
     :ongoing | :quiet => not (entry.trend.is_fading() and @groups.were_sent_any(@day))
     :returning | :new => true
   }
@@ -202,7 +203,7 @@ fn History.entry(self, id: Str, group: Group, day_has_reports: Bool, week_is_who
   fixes = @fixes.of(id)
   release_names = group.releases()
   releases = @releases.oldest_first(release_names)
-  trend = Trend.of(group, @day, @sessions)
+  trend = Trend.of(group, @day, @sessions, @groups)
   proof back_is_not_new_or_fading(group, @day, @sessions)
 
   prove every report in group.added {
@@ -243,7 +244,7 @@ pub fn losing_users_never_fades(history: History, id: Str, group: Group, strippe
   week_is_whole = has_whole_week(history.groups, history.sessions, history.day)
   with_users = history.entry(id, group, day_has_reports, week_is_whole)
   without = history.entry(id, stripped, day_has_reports, week_is_whole)
-  proof fades_with_users_too(group, stripped, history.day, history.sessions)
+  proof fades_with_users_too(group, stripped, history.day, history.sessions, history.groups)
   with_users.status is :fading or without.status is not :fading
 }
 

@@ -159,7 +159,9 @@ pub type Groups {
   pub readonly merges: Merges,
   pub readonly members: Map<Signature, Member> = Map(),
   pub readonly by_id: Map<Text, Group> = Map(),
+  days_with_reports: Set<Date> = Set(),  // Each group asks about these, so a search would be slow.
 }
+  claim every day: Date { @days_with_reports.has(day) == @were_sent_any(day) }
   claim every _, group in @by_id { not group.added.is_empty() }
   claim every signature, member in @members {
     member.id == signature.id()
@@ -195,6 +197,13 @@ pub fn Groups.add(edit self, signature: Signature, report: Report) {
   member.first_seen = min(member.first_seen, report.time)
   member.last_seen = max(member.last_seen, report.time)
   @by_id.value_at(member.group_position).add(report)
+  @days_with_reports.add(report.day())
+
+  prove @by_id.has(id) and @reports_of(id) == (old self).reports_of(id) + [report]
+  prove @were_sent_any(report.day())
+  prove every day: Date {
+    if (old self).were_sent_any(day) { @were_sent_any(day) }
+  }
 }
 
 pub spec fn Groups.reports_of(self, id: Str) -> [Report] {
@@ -231,7 +240,7 @@ pub fn Groups.other_members(self, id: Str) -> List<OtherMember> {
 pub fn Groups.has_reports_on(self, day: Date) -> Bool {
   claim result == @were_sent_any(day)
 
-  @by_id.any((_, group) => group.reports_on(day) > 0)
+  @days_with_reports.has(day)
 }
 
 pub spec fn Groups.were_sent_any(self, day: Date) -> Bool {

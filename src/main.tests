@@ -965,7 +965,7 @@ test "a day with no reports at all isn't a clear day" with scenarios {
 
     GROUP             STATUS   USERS  REPORTS  PER 1K  USUAL  FIRST IN  FIXED IN  WHERE
     d10437b6ecf9ecaa  ongoing      3        3    3.00   0.00  r1        -         readPolicy (src/a.ts)
-    142109f3274d15a5  ongoing      1        1    1.00   0.86  r1        -         onRoute (src/a.ts)
+    142109f3274d15a5  ongoing      1        1    1.00   1.00  r1        -         onRoute (src/a.ts)
 
     """
   with_courses([1000; 9], [bug_back_on_ninth(), steady], () => {

@@ -1,6 +1,6 @@
 // Compares a group's day with the week before it.
 import time { Date }
-import ./groups { Group, counts_after_losing_users, has_lost_users, most_people_hit }
+import ./groups { Group, Groups, counts_after_losing_users, has_lost_users, most_people_hit }
 import ./sessions { Sessions }
 
 const days_compared = 7
@@ -22,11 +22,11 @@ pub data Trend {
   after_worst: List<Rate>,  // each day in `before` that came after its worst one
 }
 
-pub fn Trend.of(group: Group, day: Date, sessions: Sessions) -> Trend {
+pub fn Trend.of(group: Group, day: Date, sessions: Sessions, groups: Groups) -> Trend {
   claim if result.is_fading() { has_dropped(group, day, sessions) }
-  claim if has_picked_up(group, day, sessions) { not result.is_fading() }
+  claim if has_picked_up(group, day, sessions, groups) { not result.is_fading() }
 
-  rates = rates_before(group, day, sessions)
+  rates = rates_before(group, day, sessions, groups)
   proof no_higher_together(rates, group.most_users_on(day) + 1, sessions.on(day) else 0)
   Trend {
     today: rate_on(group, day, sessions),
@@ -38,47 +38,64 @@ pub fn Trend.of(group: Group, day: Date, sessions: Sessions) -> Trend {
 }
 
 // A trend that fades once the day's reports have lost users would have faded with them.
-pub proof fn fades_with_users_too(group: Group, stripped: Group, day: Date, sessions: Sessions) {
+pub proof fn fades_with_users_too(
+  group: Group,
+  stripped: Group,
+  day: Date,
+  sessions: Sessions,
+  groups: Groups,
+) {
   require has_lost_users(day, group.added, stripped.added)
   require stripped.first_seen == group.first_seen
 
-  claim if Trend.of(stripped, day, sessions).is_fading() {
-    Trend.of(group, day, sessions).is_fading()
+  claim if Trend.of(stripped, day, sessions, groups).is_fading() {
+    Trend.of(group, day, sessions, groups).is_fading()
   }
 
   counts_after_losing_users(day, group.added, stripped.added)
-  same_usual_rates(group, stripped, day, sessions, 7)
+  same_usual_rates(group, stripped, day, sessions, groups, 7)
 }
 
-proof fn same_usual_rates(group: Group, twin: Group, day: Date, sessions: Sessions, days: Int) {
+proof fn same_usual_rates(
+  group: Group,
+  twin: Group,
+  day: Date,
+  sessions: Sessions,
+  groups: Groups,
+  days: Int,
+) {
   require twin.first_seen == group.first_seen
   require every other: Date {
     other == day or twin.users_on(other) == group.users_on(other)
   }
 
-  claim usual_rates(twin, day, sessions, days) == usual_rates(group, day, sessions, days)
+  claim usual_rates(twin, day, sessions, groups, days)
+    == usual_rates(group, day, sessions, groups, days)
 
-  if days > 0 { same_usual_rates(group, twin, day, sessions, days - 1) }
+  if days > 0 {
+    same_usual_rates(group, twin, day, sessions, groups, days - 1)
+  }
 }
 
 // Lists the days that make up the usual rate, latest first.
-fn rates_before(group: Group, day: Date, sessions: Sessions) -> List<Rate> {
-  claim result == usual_rates(group, day, sessions, 7)
+fn rates_before(group: Group, day: Date, sessions: Sessions, groups: Groups) -> List<Rate> {
+  claim result == usual_rates(group, day, sessions, groups, 7)
   claim every rate in result {
     any ago in 1..8 { is_rate_on(rate, group, day, ago, sessions) }
   }
 
   var rates = List<Rate>()
   for days_ago in 1..=days_compared {
-    invariant rates == usual_rates(group, day, sessions, days_ago - 1)
+    invariant rates == usual_rates(group, day, sessions, groups, days_ago - 1)
     invariant every rate in rates {
       any ago in 1..8 { is_rate_on(rate, group, day, ago, sessions) }
     }
 
     earlier = day.plus_days(-days_ago) else continue
 
-    // The days before the bug existed would make its usual rate look lower than it is.
-    if earlier < time.date(group.first_seen) { continue }
+    // A day before the bug existed, or whose reports were lost, would make its usual rate look
+    // lower than it is.
+    if earlier < time.date(group.first_seen) or not groups.has_reports_on(earlier) { continue }
     if rate_on(group, earlier, sessions) is some(rate) {
       prove is_rate_on(rate, group, day, days_ago, sessions)
       rates.push(rate)
@@ -106,10 +123,10 @@ pub spec fn has_dropped(group: Group, day: Date, sessions: Sessions) -> Bool {
 }
 
 // Whether it may have hit 3 people or more, at over twice the rate of some day after its worst one.
-pub spec fn has_picked_up(group: Group, day: Date, sessions: Sessions) -> Bool {
+pub spec fn has_picked_up(group: Group, day: Date, sessions: Sessions, groups: Groups) -> Bool {
   now = sessions.on(day) else return false
   people = most_people_hit(day, group.added)
-  rates = usual_rates(group, day, sessions, 7)
+  rates = usual_rates(group, day, sessions, groups, 7)
   people >= 3 and any worst in 0..rates.size {
     is_worst(worst, rates) and any later in 0..worst {
       people * rates[later].sessions > 2 * rates[later].users * now
@@ -129,13 +146,19 @@ spec fn is_worst(worst: Int, rates: [Rate]) -> Bool {
 }
 
 // The rates of the `days` days before `day`, latest first, leaving out any day that's before the
-// group's first report or has no sessions.
-spec fn usual_rates(group: Group, day: Date, sessions: Sessions, days: Int) -> [Rate] {
+// group's first report, has no sessions, or has no report in any group.
+spec fn usual_rates(
+  group: Group,
+  day: Date,
+  sessions: Sessions,
+  groups: Groups,
+  days: Int,
+) -> [Rate] {
   if not (1 <= days <= 7) { return [] }
-  later = usual_rates(group, day, sessions, days - 1)
+  later = usual_rates(group, day, sessions, groups, days - 1)
   earliest = day.plus_days(-days) else return later
   total = sessions.on(earliest) else return later
-  if earliest < time.date(group.first_seen) { return later }
+  if earliest < time.date(group.first_seen) or not groups.were_sent_any(earliest) { return later }
   later + [Rate { users: group.users_on(earliest), sessions: total }]
 }
 

@@ -2,14 +2,16 @@ import ./reports { Report }
 import ./samples { group_of, january, report_on }
 
 // Takes the users and sessions of each day from January 1, and gives the trend on the last.
+// Another group has a report on each day, so that none is lost.
 fn trend_after(days: [(Int, Int)]) -> Trend {
-  var reports = List<Report>(), totals = "date,sessions\n"
+  var reports = List<Report>(), groups = Groups(), totals = "date,sessions\n"
   for at, (users, sessions) in days {
     for user in 0..users { reports.push(report_on(at + 1, "u{user}")) }
+    groups.add(:no_stack("Other"), report_on(at + 1, none))
     totals.add("{january(at + 1)},{sessions}\n")
   }
 
-  Trend.of(group_of(reports), january(days.size), Sessions.parse(totals))
+  Trend.of(group_of(reports), january(days.size), Sessions.parse(totals), groups)
 }
 
 test "a bug fades when its rate halves" {
