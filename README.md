@@ -239,6 +239,8 @@ Proved of each entry in the ranking, and of the one that `show` finds, from the 
 
 Also proved:
 - A clear week can turn an ongoing group into a returning one, and changes no other status.
+- Whether an earlier day with no reports is in sessions.csv doesn't change the rates that PER 1K, USUAL,
+  fading and picking up go by. That the whole ranking stays the same is only tested.
 - Adding a report counts it once, in the group that its trace is merged into, and changes no other group.
   So the rules above hold for a merged group, over all its members' reports and fixes.
 - The two ids in a row of merges.csv are in one group, and an id that no row merges into another stays

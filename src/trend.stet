@@ -77,6 +77,43 @@ proof fn same_usual_rates(
   }
 }
 
+// The sessions of earlier days with no reports make no difference to a trend.
+pub proof fn lost_days_are_ignored(
+  group: Group,
+  day: Date,
+  sessions: Sessions,
+  edited: Sessions,
+  groups: Groups,
+) {
+  require every other: Date {
+    if other >= day or groups.were_sent_any(other) { edited.on(other) == sessions.on(other) }
+  }
+
+  claim Trend.of(group, day, edited, groups) == Trend.of(group, day, sessions, groups)
+
+  same_without_lost_days(group, day, sessions, edited, groups, 7)
+}
+
+proof fn same_without_lost_days(
+  group: Group,
+  day: Date,
+  sessions: Sessions,
+  edited: Sessions,
+  groups: Groups,
+  days: Int,
+) {
+  require every other: Date {
+    if groups.were_sent_any(other) { edited.on(other) == sessions.on(other) }
+  }
+
+  claim usual_rates(group, day, edited, groups, days)
+    == usual_rates(group, day, sessions, groups, days)
+
+  if days > 0 {
+    same_without_lost_days(group, day, sessions, edited, groups, days - 1)
+  }
+}
+
 // Lists the days that make up the usual rate, latest first.
 fn rates_before(group: Group, day: Date, sessions: Sessions, groups: Groups) -> List<Rate> {
   claim result == usual_rates(group, day, sessions, groups, 7)

@@ -55,3 +55,8 @@ for day in 06 07 08 09 10 11 12; do
 done > in/reports/c.jsonl
 run report in --day 2027-01-13
 test "$(grep -cE '^[0-9a-f]{16} +returning +3 +3 ' out)" -eq 100000
+
+# That week's reports are lost, so no group has a usual rate.
+rm in/reports/c.jsonl
+run report in --day 2027-01-13
+test "$(grep -cE '^[0-9a-f]{16} +ongoing +3 +3 +- +- ' out)" -eq 100000
