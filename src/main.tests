@@ -1233,3 +1233,51 @@ test "a bug doesn't pick up from a lost day, but one report makes that day count
     expect details.contains("Status      ongoing ") and details.contains("(usual: 5.33)")
   })
 }
+
+test "errors that only quote a stack overflow are grouped by their calls" with scenarios {
+  reports = [
+    sent(1, "r1", "a", "1223", "Save failed: Maximum call stack size exceeded"),
+    sent(2, "r1", "a", "1223", "Save failed: Maximum call stack size exceeded"),
+    sent(2, "r1", "b", "123", "Save failed: timeout"),
+    sent(2, "r1", "c", "1223", "too much recursion in the policy"),
+    sent(2, "r2", "d", "5227", "Invoke failed: Maximum call stack size exceeded"),
+  ]
+  expected = """
+    Console errors on 2027-01-02 (UTC)
+    4 reports in 2 groups, 4 users affected, 1,000 sessions
+
+    GROUP             STATUS   USERS  REPORTS  PER 1K  USUAL  FIRST IN  FIXED IN  WHERE
+    2153b25d15e2fbb6  ongoing      3        3    3.00   1.00  r1        r2        readPolicy (src/a.ts)
+    a3f2b38db659a01d  new          1        1    1.00      -  r2        -         formatSize (src/a.ts)
+
+    """
+  with_console(2, reports, () => {
+    write_file("in/fixes.csv", "group,release\n{id_123},r2")
+    expect run_command("report in") == CommandResult { stdout: expected }
+  })
+}
+
+test "a stack overflow is known by its whole message, or its stack's whole first line"
+    with scenarios {
+  words = "Maximum call stack size exceeded"
+  reports = [
+    sent(1, "r1", "a", "121212", "Uncaught RangeError: {words}"),
+    sent(1, "r1", "b", "212121", "{words}."),
+    sent(1, "r1", "c", "121212", "InternalError: too much recursion"),
+    sent(1, "r1", "d", "212121", "Uncaught (in promise) RangeError: {words} "),
+    sent(1, "r1", "e", "212121", "Save failed: {words}").replace("Error", "RangeError: {words}"),
+    sent(1, "r1", "f", "212121", "Error: {words}"),
+  ]
+  expected = """
+    Console errors on 2027-01-01 (UTC)
+    6 reports in 2 groups, 6 users affected, 1,000 sessions
+
+    GROUP             STATUS  USERS  REPORTS  PER 1K  USUAL  FIRST IN  FIXED IN  WHERE
+    657fd634715d9ded  new         5        5    5.00      -  r1        -         stack overflow in readPolicy (src/a.ts)
+    28ad56d7c2f92382  new         1        1    1.00      -  r1        -         walkFolders (src/a.ts)
+
+    """
+  with_console(1, reports, () => {
+    expect run_command("report in") == CommandResult { stdout: expected }
+  })
+}
