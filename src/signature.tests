@@ -208,6 +208,69 @@ test "only a browser's own words make an error a stack overflow" {
   expect sign(r1, [20, 30, 30, 40], message) == :calls(own_frames("bcd"))
 }
 
+fn overflow_messages() -> List<Text> {
+  var messages = List<Text>()
+  for uncaught in ["", "Uncaught ", "Uncaught (in promise) "] {
+    for error_type in ["", "RangeError: ", "InternalError: "] {
+      for words in ["Maximum call stack size exceeded", "too much recursion"] {
+        for stop in ["", "."] { messages.push("{uncaught}{error_type}{words}{stop}") }
+      }
+    }
+  }
+
+  messages
+}
+
+table Context | text: Str {
+  space       | " "
+  line_break  | "\r\n"
+  stop        | "."
+  quote       | `"`
+  uncaught    | "Uncaught "
+  promise     | "(in promise) "
+  range       | "RangeError: "
+  internal    | "InternalError: "
+  other_type  | "Error: "
+  own_words   | "Save failed"
+  overflow    | "too much recursion"
+}
+
+test "any text around an overflow's words makes an ordinary error, unless it's a browser's" {
+  r1 = table_of("r1", "abcd")
+  columns = [10, 30, 30, 40]
+  overflows = overflow_messages()
+  context = each(Context.all).text
+  for quoted in overflows {
+    for message in [context + quoted, quoted + context, context + quoted + context] {
+      expected: Signature = if overflows.has(message.trim()) {
+        :stack_overflow(own_frames("c"))
+      } else {
+        :calls(own_frames("acd"))
+      }
+
+      expect sign(r1, columns, message) == expected
+      expect sign_stack(r1, chrome_stack(message.replace("\n", ""), columns), none) == expected
+    }
+  }
+}
+
+test "an error that quotes an overflow stays in its own group" (
+  before: List<Context>,
+  after: List<Context>,
+) {
+  r1 = table_of("r1", "abcd")
+  columns = [10, 30, 30, 40]
+  (left, right) =
+    (before.map(piece => piece.text).join(""), after.map(piece => piece.text).join(""))
+  for quoted in overflow_messages() {
+    for message in ["Save failed: {left}{quoted}{right}", "{left}{quoted}{right} in the policy"] {
+      expect sign(r1, columns, message) == :calls(own_frames("acd"))
+      expect sign_stack(r1, chrome_stack("Error: {message}", columns), message)
+        == :calls(own_frames("acd"))
+    }
+  }
+}
+
 test "a stack overflow with no cycle in sight is grouped by its calls" {
   expect sign(table_of("r1", "ab"), [20, 10], "too much recursion") == :calls(own_frames("ba"))
 }
