@@ -28,6 +28,7 @@ that, so it stays ongoing. A clear week therefore only marks a group with no rec
 17. A report costs time and memory roughly in proportion to its size, even if several of its fields are
     large.
 18. Whether an earlier day with no reports at all is in sessions.csv changes nothing in the ranking.
+19. Merely quoting an overflow's words never changes the group of an error with frames.
 
 ## Other rules
 - The message and the error's type don't affect the group, since browsers word them differently. Nor
@@ -37,9 +38,10 @@ that, so it stays ongoing. A clear week therefore only marks a group with no rec
   message is a copy of the whole stack.
 - A trace that's all framework frames keeps them.
 - Collapsing recursion drops everything between a function's first and last frames.
-- A stack overflow, known by its message or its stack's first line, is grouped by the set of functions
-  in its outermost cycle. Of over 128 frames, only the middle half is searched. Of fewer, the innermost
-  quarter is left out if the rest is one cycle at least twice over.
+- The white space that's ignored around an overflow's message includes Unicode's.
+- A stack overflow is grouped by the set of functions in its outermost cycle. Of over 128 frames, only
+  the middle half is searched. Of fewer, the innermost quarter is left out if the rest is one cycle at
+  least twice over.
 - A position that its release's table doesn't cover stays untranslated, and only matches the same
   position in the same release.
 - Reports from a release with no table, or one that isn't in releases.csv, are grouped untranslated,

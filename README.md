@@ -162,6 +162,17 @@ ASCII white space ends a word.
 | `{"code":403,"error":"PermissionDenied"}` | `{"code"#"error":"PermissionDenied"}` |
 | `无法删除S3存储桶` | `无法删除#存储桶` |
 
+**A stack overflow** is grouped by the functions in its cycle. A report is one only if its whole message,
+or its stack's whole first line, ignoring white space at either end, is these in order:
+- optionally `Uncaught ` or `Uncaught (in promise) `
+- optionally `RangeError: ` or `InternalError: `
+- `Maximum call stack size exceeded` or `too much recursion`
+- optionally a full stop.
+
+So `Save failed: too much recursion` is an ordinary error, and so is a real overflow that's been reworded
+in both places. An error that passes on another's words with nothing added, in its message or on its
+stack's first line, is still taken for an overflow.
+
 ## When one bug is still several groups
 
 Reports are one group if the same functions are left on their stacks, whatever the browser, release,

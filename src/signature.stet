@@ -2,6 +2,7 @@
 import codec
 import json { Json }
 import sha256
+import unicode
 import ./framework { Framework }
 import ./recursion
 import ./reports { Report, ShortReleaseName }
@@ -99,8 +100,12 @@ fn is_stack_overflow(report: Report) -> Bool {
   says_overflow(report.message else "") or says_overflow((report.stack else "").cut('\n').0)
 }
 
-fn says_overflow(message: Str) -> Bool {
-  message.contains("Maximum call stack size exceeded") or message.contains("too much recursion")
+// The whole text has to be a browser's, since an ordinary error can quote its words.
+fn says_overflow(text: Str) -> Bool {
+  sentence = unicode.trim(text).trim_suffix(".")
+  thrown = sentence.strip_prefix("Uncaught (in promise) ") else sentence.trim_prefix("Uncaught ")
+  words = thrown.strip_prefix("RangeError: ") else thrown.trim_prefix("InternalError: ")
+  words == "Maximum call stack size exceeded" or words == "too much recursion"
 }
 
 fn translate(location: Location, symbols: Table) -> Frame {

@@ -271,6 +271,12 @@ test "an error that quotes an overflow stays in its own group" (
   }
 }
 
+test "a stack's first line shows an overflow, even if the message goes on below it" {
+  message = "Maximum call stack size exceeded\nwhile saving"
+  text = chrome_stack("RangeError: {message}", [10, 30, 30, 40])
+  expect sign_stack(table_of("r1", "abcd"), text, message) == :stack_overflow(own_frames("c"))
+}
+
 test "a stack overflow with no cycle in sight is grouped by its calls" {
   expect sign(table_of("r1", "ab"), [20, 10], "too much recursion") == :calls(own_frames("ba"))
 }
