@@ -3,7 +3,7 @@ import json
 import server/scenarios { CommandResult, run_command, start_command, write_file }
 import ./model { Merge, Ranking, World }
 import ./reports { Report }
-import ./samples { january, releases_file }
+import ./samples { january, releases_file, report_on }
 
 const symbols_header = "script,start_line,start_column,end_line,end_column,function,source\n"
 
@@ -1275,6 +1275,30 @@ test "a stack overflow is known by its whole message, or its stack's whole first
     GROUP             STATUS  USERS  REPORTS  PER 1K  USUAL  FIRST IN  FIXED IN  WHERE
     657fd634715d9ded  new         5        5    5.00      -  r1        -         stack overflow in readPolicy (src/a.ts)
     28ad56d7c2f92382  new         1        1    1.00      -  r1        -         walkFolders (src/a.ts)
+
+    """
+  with_console(1, reports, () => {
+    expect run_command("report in") == CommandResult { stdout: expected }
+  })
+}
+
+test "a message's line isn't a frame, even if the stack has no others" with scenarios {
+  errors = [
+    ("a", "Backup failed\nat 10:30:00"),
+    ("b", "Session expired\nat 10:30:00"),
+    ("c", "Backup failed\nat 10:31:00"),
+  ]
+  reports = errors.map(((user, message)) => {
+    json.encode(Report { ..report_on(1, user, "r1", message), stack: "Error: {message}" })
+  })
+
+  expected = """
+    Console errors on 2027-01-01 (UTC)
+    3 reports in 2 groups, 3 users affected, 1,000 sessions
+
+    GROUP             STATUS  USERS  REPORTS  PER 1K  USUAL  FIRST IN  FIXED IN  WHERE
+    64aef516ebfb2dfd  new         2        2    2.00      -  r1        -         no stack: Backup failed at #
+    ed56e7c512b21026  new         1        1    1.00      -  r1        -         no stack: Session expired at #
 
     """
   with_console(1, reports, () => {
