@@ -79,6 +79,28 @@ test "a stack that's only Chrome's line for the message has no frames" {
     is :no_stack(_)
 }
 
+test "a stack that's only a type and any message is the same as no stack" (words: List<Words>) {
+  r1 = table_of("r1", "abc")
+  message = words.map(piece => piece.text).join("")
+  for error_type in ["Error", "TypeError", "ApiError [E_QUOTA]"] {
+    for ending in ["", "\n"] {
+      expect sign_stack(r1, "{error_type}: {message}{ending}", message) == sign(r1, [], message)
+    }
+  }
+}
+
+test "a message that's a copy of any whole stack takes none of its frames" (words: List<Words>) {
+  r1 = table_of("r1", "abc")
+  text = chrome_stack("TypeError: " + words.map(piece => piece.text).join(""), [10, 20])
+  expect sign_stack(r1, text, text) == sign_stack(r1, text, none)
+}
+
+test "frames above a message aren't taken for the error's type" {
+  message = chrome_stack("offline", [20])
+  text = "{chrome_stack("Error", [10])}\nCaused by: {message}"
+  expect sign_stack(table_of("r1", "ab"), text, message) == :calls(own_frames("ab"))
+}
+
 test "a report whose message repeats its own stack keeps its frames" {
   text = each(chrome_stack("Error: offline", [10]), "t@app.js:1:10")
   message = each("", "save failed: ") + text
