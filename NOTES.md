@@ -35,7 +35,8 @@ that, so it stays ongoing. A clear week therefore only marks a group with no rec
   does the position inside a function.
 - Frames of built-in functions, `eval` and browser extensions are dropped.
 - Whole lines at the top of Chrome's stack that repeat the report's message aren't frames, unless the
-  message is a copy of the whole stack.
+  message is a copy of the whole stack, type and all. An error's type is whatever comes before the first
+  ": " on the stack's first line. White space after the message makes no difference.
 - A trace that's all framework frames keeps them.
 - Collapsing recursion drops everything between a function's first and last frames.
 - The white space that's ignored around an overflow's message includes Unicode's.

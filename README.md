@@ -162,6 +162,11 @@ ASCII white space ends a word.
 | `{"code":403,"error":"PermissionDenied"}` | `{"code"#"error":"PermissionDenied"}` |
 | `无法删除S3存储桶` | `无法删除#存储桶` |
 
+**A stack that's only an error's type, `: ` and the report's whole message** has no frames, even if a line
+looks like one, as `at 10:30:00` does. But a message that's a copy of the whole stack, type and all, can't
+show where the frames begin. There, such a line is still read as a frame, as it is if the message is
+missing or reworded.
+
 **A stack overflow** is grouped by the functions in its cycle. A report is one only if its whole message,
 or its stack's whole first line, ignoring white space at either end, is these in order:
 - optionally `Uncaught ` or `Uncaught (in promise) `

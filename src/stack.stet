@@ -25,11 +25,15 @@ pub fn parse(stack: Str, message: Str) -> List<Location> {
 // Chrome begins a stack with "TypeError: MESSAGE", and the message may quote other frames. The
 // report's copy of it may have the error's type in front too.
 fn below_message(stack: Str, message: Str) -> Str? {
-  body = try stack.cut_text(": ").1
-  quoted = if body.starts_with(message) { message } else { try message.cut_text(": ").1 }
+  (heading, some(body)) = stack.cut_text(": ") else return none
+  has_whole_message = body.starts_with(message)
+  quoted = if has_whole_message { message } else { try message.cut_text(": ").1 }
   rest = try body.strip_prefix(quoted)
   ends_its_line = rest.cut('\n').0.is_blank()
-  is_copy_of_stack = rest.is_blank() and quoted.lines().any(is_chrome_frame)
+
+  // A copy of the stack would have the error's type too.
+  follows_type = has_whole_message and not heading.has('\n')
+  is_copy_of_stack = not follows_type and rest.is_blank() and quoted.lines().any(is_chrome_frame)
   if ends_its_line and not is_copy_of_stack { rest } else { none }
 }
 
