@@ -1,9 +1,7 @@
 # Notes
 
 ## Open questions
-Should a bug with a recorded fix be returning if it's back after a clear week, but only from releases
-older than that fix? The ticket for the clear week would mark it, but SPEC.md and rules 4 and 13 forbid
-that, so it stays ongoing. A clear week therefore only marks a group with no recorded fix.
+None.
 
 ## Rules that must always hold
 1. Every report is counted in exactly one group.
@@ -33,7 +31,8 @@ that, so it stays ongoing. A clear week therefore only marks a group with no rec
 ## Other rules
 - The message and the error's type don't affect the group, since browsers word them differently. Nor
   does the position inside a function.
-- Frames of built-in functions, `eval` and browser extensions are dropped.
+- Frames of built-in functions, `eval` and browser extensions are dropped, apart from Firefox's
+  `self-hosted` ones.
 - Whole lines at the top of Chrome's stack that repeat the report's message aren't frames, unless the
   message is a copy of the whole stack, type and all. An error's type is whatever comes before the first
   ": " on the stack's first line. White space after the message makes no difference.

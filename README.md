@@ -39,13 +39,20 @@ A group is **back after a clear week** if all of these hold:
 
 Each day is judged by itself, so on the next one, the week before is no longer clear. A group with a
 recorded fix goes by that alone, since errors from releases older than a fix never mark it as returning.
-One report is enough for a day to count, so if some of the week's were lost or skipped, a bug that was
-only in those looks as if it was gone.
+So if it's back only from older or unlisted releases, it stays ongoing.
+
+These can mark a false return:
+- One report is enough for a day to count, so if some of the week's were lost or skipped, a bug that was
+  only in those looks as if it was gone.
+- So does one whose script was missing from that week's tables. The warning only covers the chosen day.
+- One report that a wrong clock dates long ago can make a new bug look as if it's back.
+- After a fix, one report is enough, even with no user, and anyone can send one.
 
 A group has **picked up** if it hit at least 3 people that day, at more than twice the rate of any one
 day after its worst. Only the days in its usual rate count. The worst is the one with the highest rate,
 or the latest of those that tie. So with the same sessions each day, 20, 2 and then 4 people is fading,
-but 20, 2, 5 and 20, 1, 4, 4 aren't.
+but 20, 2, 5 and 20, 1, 4, 4 aren't. A slow rise after a spike, as in 1,000, 50, 70, 90, 100, is still
+fading.
 
 In deciding whether a group is fading or has picked up, each of its reports that day with **a missing or
 empty user** counts as one more person. It doesn't on earlier days, in the users and rates that are
@@ -138,16 +145,24 @@ CSV file begins with its column names. Times are RFC 3339, and days are in UTC.
 A report whose `release` is over 255 bytes is skipped like any faulty line, with a warning that leaves
 out the name, and exit code 1. Its other fields have no limit.
 
+A file of reports that's there twice doubles REPORTS, though not USERS. One that's rotated during a run
+can be left out. Neither gets a warning.
+
 A release's age is its time in releases.csv, so releases form one line. A hotfix of an old branch that
-ships after a fix is taken to contain that fix. Fixes are recorded by hand in fixes.csv.
+ships after a fix is taken to contain that fix, so its errors mark a return. Fixes are recorded by hand
+in fixes.csv.
 
 In a table of symbols, `script` is the script's URL, or what follows any of its slashes. A query or
 fragment is ignored. Positions count from 1, and include both ends. Functions may nest, and the
 innermost wins. A function is known by its name and source, so give anonymous ones different names,
 such as `DiskRow/onClick`.
 
+In a pattern, `*` matches any text, `?` matches one character, and a backslash makes the next character
+literal. So sources with Windows' backslashes aren't matched by the default, and need `*node_modules\\*`.
+
 Two million reports (1.3 GB) in 1,000 groups took 11 seconds and 72 MB. Memory grows with the tables,
-the groups, and the people in each group on each day.
+the groups, and the people in each group on each day. Each pattern is tried on each frame, so with 100
+patterns, two million reports took 114 seconds, against 6 with one.
 
 ## When the message matters
 
@@ -178,6 +193,11 @@ So `Save failed: too much recursion` is an ordinary error, and so is a real over
 in both places. An error that passes on another's words with nothing added, in its message or on its
 stack's first line, is still taken for an overflow.
 
+**Some ids have changed.** Earlier versions lacked the three rules above on pieces of words, stacks with
+no frames and quoted overflows. Reports that those rules regroup have the ids of what they're now grouped
+by, so **record their fixes and merges again,** under the new ids. There's only a warning if an old id has
+no reports left. Every other id is the same.
+
 ## When one bug is still several groups
 
 Reports are one group if the same functions are left on their stacks, whatever the browser, release,
@@ -197,6 +217,11 @@ until you merge them.
 - **A stack overflow whose frames don't show its cycle plainly.** They have to show it repeating, and
   the calls in which the stack ran out can pass for part of it if they fill over a quarter of them. A
   cycle that's all the framework's is only seen if none of the console's frames is on the stack.
+- **A stack overflow with framework frames in its cycle.** They can leave too few of the console's in
+  Chrome's ten, so that it doesn't match Firefox's. `suggest` leaves overflows out.
+- **A stack overflow from Firefox or Safari with no `message`.** It's taken for an ordinary error.
+- **Firefox's `self-hosted` frames.** They're kept, unlike other built-in functions', and warned of like
+  a script that no table covers. Add `self-hosted` to framework.txt.
 - **A recursion that also passes through the function that threw,** or another between it and the
   recursion. Different routes through that recursion can leave different traces, so `list, walk, list,
   object, walk` isn't grouped with `list, walk`.
@@ -229,9 +254,11 @@ Their people are added together, and one of them can mark the other as returning
   report goes in that one's group. The bug's other reports may not. Raise `Error.stackTraceLimit`.
 - **They differ only in the framework's frames,** and the stack has another frame, even one of another
   site's script. Add that script's URL to framework.txt.
+- **They throw in a browser extension or in WebAssembly,** whose frames are dropped, under the same
+  calls of the console's.
 - **Another script has the same name as one in the table,** and is translated as if it were that one.
   A table's `app.js` matches any site's or folder's, even another release's that a page still loads.
-  Name scripts by their whole URLs.
+  Name scripts by their whole URLs. That doesn't help if they differ only in a query, such as `?v=2`.
 
 ## What's proved, and what's tested
 
@@ -292,4 +319,5 @@ All else is only tested, including reading the folder and the stacks, which day 
 up a day's sessions, PER 1K and USUAL, the totals above the ranking, the order of ties and the warnings.
 Four tests compare whole rankings with a model that knows each error's true bug, two of them with merges,
 and another compares suggestions with a slow model. The Firefox and Safari stacks in the tests are written
-by hand, and so are Chrome's odd names, quoted stacks and overflows.
+by hand, and so are Chrome's odd names, quoted stacks and overflows. That a report's time is in proportion
+to its size is tested on fields of 2 MB. Its memory was only measured by hand.
