@@ -31,6 +31,7 @@ pub fn collapse<T: Key + Copy>(frames: [T]) -> List<T> {
   last_at = last_positions(frames)
   var kept = List<T>(), at = 0
   while at < frames.size {
+    // With no recursion, nothing is jumped over.
     invariant if has_no_repeats(frames) { kept == frames[..at] }
     invariant kept + collapsed(frames[at..]) == collapsed(frames)
     invariant every frame in kept { 0 <= last_index(frames, frame) < at }
