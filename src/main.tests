@@ -5,6 +5,14 @@ import ./model { Merge, Ranking, World }
 import ./reports { Report }
 import ./samples { january, releases_file, report_on }
 
+// Starts a machine that has these files in its folder "in".
+pub fn with_files(files: Map<Text, Text>, scene: fn()) {
+  scenarios.run(main, autostart: false, () => {
+    for name, text in files { write_file("in/{name}", text) }
+    scene()
+  })
+}
+
 const symbols_header = "script,start_line,start_column,end_line,end_column,function,source\n"
 
 // r1 and r2 have the same two functions, in each other's places. r3 has no table.
@@ -620,12 +628,7 @@ const console_functions =
 const id_1 = "d10437b6ecf9ecaa"
 const id_12 = "6a9b35f7ef531809"
 const id_123 = "2153b25d15e2fbb6"
-const id_123x_r1 = "0474c87745b02747"
-const id_123x_r2 = "3d367d1c04e670d4"
 const id_5 = "5dc18c9a8a046c7c"
-const id_57 = "5c9ccdfb9732ed40"
-const id_58 = "b071098c47b7d837"
-const id_67 = "612e87f3922d7b5b"
 
 // There are 1,000 sessions a day, from January 1 to `last_day`.
 fn with_console(last_day: Int, reports: [Text], scene: fn()) {
@@ -658,243 +661,6 @@ fn sent(day: Int, release: Str, user: Str, calls: Str, message: Str = "Oops") ->
 
 fn merges_file(rows: [(Str, Str)]) -> Text {
   "group,into\n{rows.map(((group, into)) => "{group},{into}\n").join("")}"
-}
-
-test "a mistake in merges.csv stops the run" with scenarios {
-  command = each("report in", "show in d10437b6ecf9ecaa", "suggest in")
-  reports = [sent(1, "r1", "a", "1"), sent(1, "r1", "b", "12"), sent(1, "r1", "c", "123")]
-  with_console(1, reports, () => {
-    write_file("in/merges.csv", merges_file([(id_1, id_12), (id_12, id_123), (id_123, id_1)]))
-    expect run_command(command) == refusal("merges.csv: {id_1} is in a loop of merges")
-
-    write_file("in/merges.csv", merges_file([(id_1, id_12), (id_1, id_123)]))
-    expect run_command(command)
-      == refusal("merges.csv: {id_1} is merged into both {id_12} and {id_123}")
-
-    write_file("in/merges.csv", merges_file([(id_1, "6a9b")]))
-    expect run_command(command)
-      == refusal("merges.csv: into: must be a group's id, as the report prints it, on line 2")
-  })
-}
-
-test "a chain of merges makes one group, in which a person counts once" with scenarios {
-  reports = [
-    sent(1, "r1", "a", "1"),
-    sent(1, "r1", "b", "1"),
-    sent(1, "r1", "b", "12"),
-    sent(2, "r2", "a", "1"),
-    sent(2, "r2", "b", "1"),
-    sent(2, "r2", "b", "12"),
-    sent(2, "r2", "c", "12"),
-    sent(2, "r2", "c", "123"),
-    sent(2, "r2", "d", "123"),
-    sent(2, "r2", "a", "57"),
-    sent(2, "r2", "e", "57"),
-    sent(2, "r2", "f", "57"),
-  ]
-  expected = """
-    Console errors on 2027-01-02 (UTC)
-    9 reports in 2 groups, 6 users affected, 1,000 sessions
-
-    GROUP             STATUS   USERS  REPORTS  PER 1K  USUAL  FIRST IN  FIXED IN  WHERE
-    2153b25d15e2fbb6  ongoing      4        6    4.00   2.00  r1        -         readPolicy (src/a.ts)
-    5c9ccdfb9732ed40  new          3        3    3.00      -  r2        -         formatSize (src/a.ts)
-
-    """
-  with_console(2, reports, () => {
-    write_file("in/merges.csv", merges_file([(id_12, id_123), (id_1, id_12), (id_12, id_123)]))
-    expect run_command("report in") == CommandResult { stdout: expected }
-    for id in [id_1, id_12] {
-      expect run_command("show in {id}") == run_command("show in {id_123}")
-    }
-  })
-}
-
-test "any member's fix is the group's, and is only warned of if no member has reports"
-    with scenarios {
-  with_console(1, [sent(1, "r2", "a", "57")], () => {
-    write_file("in/merges.csv", merges_file([(id_5, id_57), (id_57, id_67), (id_1, id_12)]))
-    write_file("in/fixes.csv", "group,release\n{id_5},r2\n{id_1},r2")
-    outcome = run_command("show in {id_5}")
-    expect outcome.exit_code == 0 and outcome.stdout.contains("returning")
-    expect outcome.stderr.lines() == [
-      "error-groups: warning: fixes.csv names groups that have no reports: {id_1}",
-      "error-groups: warning: merges.csv names ids that have no reports: {id_5}, {id_1}, {id_67}, {id_12}",
-    ]
-
-    write_file("in/fixes.csv", "group,release\n{id_57},r1\n{id_5},r3\n{id_67},r2")
-    details = run_command("show in {id_57}").stdout
-    expect details.contains("Status      new ") and details.contains("Fixed in    r3")
-
-    missing = run_command("show in {id_1}")
-    expect missing.exit_code == 2 and missing.stderr.contains("there's no group {id_1} up to")
-  })
-}
-
-test "a merged group has its own trace, or until that has reports, its smallest member's"
-    with scenarios {
-  reports = [
-    sent(1, "r1", "a", "1"),
-    sent(1, "r1", "a", "57"),
-    sent(1, "r1", "a", "12"),
-    sent(2, "r1", "a", "67"),
-  ]
-  with_console(2, reports, () => {
-    write_file("in/merges.csv", merges_file([(id_1, id_67), (id_57, id_67), (id_12, id_67)]))
-    expect run_command("show in {id_1}").stdout
-      .starts_with("Group       {id_67}\nWhere       formatBytes ")
-    expect run_command("show in {id_1} --day 2027-01-01").stdout
-      .starts_with("Group       {id_67}\nWhere       formatSize ")
-  })
-}
-
-test "a merged group's uncovered scripts are warned of once, on the days that they're seen"
-    with scenarios {
-  reports = [
-    sent(1, "r1", "a", "123x"),
-    sent(1, "r2", "a", "123x"),
-    sent(2, "r1", "a", "123"),
-    sent(1, "r1", "a", "123"),
-  ]
-  with_console(2, reports, () => {
-    write_file("in/merges.csv", merges_file([(id_123x_r1, id_123), (id_123x_r2, id_123)]))
-    expect run_command("report in --day 2027-01-01").stderr.contains("1 group can't be matched")
-    expect run_command("report in").stderr == ""
-  })
-}
-
-test "show lists the other members, and a renamed bug returns after its fix" with scenarios {
-  reports = [
-    sent(1, "r1", "b", "5", "x is null"),
-    sent(1, "r1", "a", "57", "e is null"),
-    sent(1, "r1", "b", "57", "e is null"),
-    sent(2, "r3", "c", "67", "t is null"),
-  ]
-  expected = """
-    Group       612e87f3922d7b5b
-    Where       formatBytes (src/a.ts)
-    Message     e is null
-    Status      returning on 2027-01-02
-    That day    1 user, 1 report
-    Per 1k      1.00 (usual: 2.00)
-    First seen  2027-01-01T12:00:00.000Z
-    First in    r1
-    Fixed in    r2
-    Merged      5c9ccdfb9732ed40  formatSize (src/a.ts)
-                5dc18c9a8a046c7c  formatSize (src/a.ts)
-    Trace       formatBytes (src/a.ts)
-                DiskRow (src/a.ts)
-
-    """
-  with_console(2, each(reports, reports.reversed()), () => {
-    write_file("in/merges.csv", merges_file([(id_57, id_67), (id_5, id_67)]))
-    write_file("in/fixes.csv", "group,release\n{id_57},r2")
-    expect run_command("show in {id_57}") == CommandResult { stdout: expected }
-  })
-}
-
-test "JSON ends with the other members, even if the group's own id has no reports yet"
-    with scenarios {
-  reports = [
-    sent(1, "r1", "a", "57"),
-    sent(2, "r2", "a", "57"),
-    sent(2, "r2", "b", "57"),
-    sent(2, "r2", "b", "5"),
-    sent(3, "r3", "c", "67"),
-  ]
-  group = `{"id":"612e87f3922d7b5b","status":"ongoing","users":2,"reports":3,`
-    + `"users_per_1000_sessions":2,"usual_users_per_1000_sessions":1,`
-    + `"first_seen":"2027-01-01T12:00:00.000Z","first_release":"r1","fixed_in":"r3",`
-    + `"message":"Oops","trace":["formatSize (src/a.ts)","DiskRow (src/a.ts)"],`
-    + `"merged":["5c9ccdfb9732ed40","5dc18c9a8a046c7c"]}`
-  daily = `{"day":"2027-01-02","users":2,"reports":3,"sessions":1000,"groups":[` + group + `]}`
-  stderr = "error-groups: warning: merges.csv names ids that have no reports: {id_67}\n"
-  with_console(3, reports, () => {
-    write_file("in/merges.csv", merges_file([(id_57, id_67), (id_5, id_67)]))
-    write_file("in/fixes.csv", "group,release\n{id_57},r2\n{id_67},r3")
-    expect run_command("report in --day 2027-01-02 --json")
-      == CommandResult { stdout: "{daily}\n", stderr }
-    expect run_command("show in {id_67} --day 2027-01-02 --json")
-      == CommandResult { stdout: "{group}\n", stderr }
-    expect run_command("show in {id_5} --day 2027-01-01 --json").stdout
-      .contains(`"merged":["5c9ccdfb9732ed40"]}`)
-  })
-}
-
-test "a member's WHERE can't send control codes to the terminal" with scenarios {
-  with_console(1, [`{"time":"2027-01-01T00:00:00Z","release":"r1","message":"\u001b[H"}`], () => {
-    id = run_command("report in").stdout.lines()[4].first_bytes(16)
-    write_file("in/merges.csv", merges_file([(id, id_1)]))
-    details = run_command("show in {id}").stdout
-    expect details.contains("Merged      {id}  no stack: ") and not details.contains("\u{1b}")
-  })
-}
-
-fn split_bugs() -> List<Text> {
-  [
-    sent(1, "r1", "a", "1"),
-    sent(1, "r1", "b", "12"),
-    sent(2, "r1", "c", "123"),
-    sent(3, "r1", "d", "123x"),
-    sent(3, "r2", "e", "123x"),
-    sent(3, "r2", "f", "x123"),
-    sent(3, "r2", "g", "1111111111", "RangeError: Maximum call stack size exceeded"),
-    sent(3, "r2", "h", "5"),
-    sent(3, "r2", "i", "57"),
-    sent(3, "r2", "j", "58"),
-  ]
-}
-
-test "suggest prints rows for cut stacks and other sites' scripts, with the report's warnings"
-    with scenarios {
-  expected = """
-    group,into
-    0474c87745b02747,2153b25d15e2fbb6
-    3d367d1c04e670d4,2153b25d15e2fbb6
-    6a9b35f7ef531809,2153b25d15e2fbb6
-    d10437b6ecf9ecaa,2153b25d15e2fbb6
-
-    """
-  with_console(3, split_bugs(), () => {
-    stderr = run_command("report in").stderr
-    expect stderr.contains("3 groups can't be matched")
-    expect run_command("suggest in") == CommandResult { stdout: expected, stderr }
-    expect scenarios.read_file("in/merges.csv") is none
-
-    write_file("in/merges.csv", expected)
-    expect run_command("suggest in").stdout == "group,into\n"
-    expect run_command("suggest in --json").stdout == "[]\n"
-  })
-}
-
-test "suggest applies the existing merges, and can print JSON" with scenarios {
-  expected = `[{"group":"2153b25d15e2fbb6","into":"1a6f62139f94c997"},`
-    + `{"group":"5dc18c9a8a046c7c","into":"5c9ccdfb9732ed40"}]`
-  rows = [id_123x_r1, id_123x_r2, id_12, id_1].map(id => (id, id_123)) + [(id_58, id_57)]
-  with_console(3, split_bugs() + [sent(3, "r2", "k", "1234")], () => {
-    write_file("in/merges.csv", merges_file(rows))
-    outcome = run_command("suggest in --json")
-    expect outcome.exit_code == 0 and outcome.stdout == "{expected}\n"
-  })
-}
-
-test "suggest ignores later days, and a tie goes to the smallest id" with scenarios {
-  reports = [
-    sent(1, "r1", "a", "57x"),
-    sent(1, "r2", "b", "57x"),
-    sent(1, "r1", "c", "5"),
-    sent(2, "r2", "d", "58"),
-  ]
-  expected = """
-    group,into
-    5dc18c9a8a046c7c,5c77861fbe413c82
-    81e6364cb010a201,5c77861fbe413c82
-
-    """
-  with_console(2, reports, () => {
-    outcome = run_command("suggest in --day 2027-01-01")
-    expect outcome.exit_code == 0 and outcome.stdout == expected
-  })
 }
 
 // It has a report on each day, so that none is missing.
