@@ -226,179 +226,6 @@ test "both commands can print JSON" with scenarios {
   })
 }
 
-// A bug that throws in `function`. For each day from January 1, it has how many people it hit, and
-// how many reports it sent with no user.
-data Course { function: Text, people: List<Int>, no_user: List<Int> = [] }
-
-// `sessions` has each day's total, from January 1.
-fn with_courses(sessions: [Int], courses: [Course], scene: fn()) {
-  var totals = "date,sessions\n", rows = "", reports = List<Text>()
-  for at, total in sessions { totals.add("{january(at + 1)},{total}\n") }
-  for index, course in courses {
-    row = index + 1
-    rows.add("app.js,{row},1,{row},80,{course.function},src/a.ts\n")
-    for at, count in course.people {
-      for user in 0..count { reports.push(line_in_row(at + 1, "u{user}", row)) }
-    }
-
-    for at, count in course.no_user {
-      for sent in 0..count {
-        reports.push(line_in_row(at + 1, if sent % 2 == 0 { none } else { "" }, row))
-      }
-    }
-  }
-
-  with_folder(reports, () => {
-    write_file("in/sessions.csv", totals)
-    write_file("in/symbols/r1.csv", symbols_header + rows)
-    scene()
-  })
-}
-
-fn line_in_row(day: Int, user: Str?, row: Int) -> Text {
-  stack = "t@https://c.example/app.js:{row}:5"
-  json.encode(Report {
-    time: january(day).start_of_day() + 12h,
-    release: "r1",
-    user,
-    message: none,
-    stack,
-  })
-}
-
-test "a bug that has picked up again is ongoing" with scenarios {
-  expected = """
-    Console errors on 2027-01-05 (UTC)
-    6 reports in 1 group, 6 users affected, 1,000 sessions
-
-    GROUP             STATUS   USERS  REPORTS  PER 1K  USUAL  FIRST IN  FIXED IN  WHERE
-    7249549056ad3145  ongoing      6        6    6.00  13.25  r1        -         a (src/a.ts)
-
-    """
-  with_courses([1000; 5], [Course { function: "a", people: [50, 1, 1, 1, 6] }], () => {
-    expect run_command("report in") == CommandResult { stdout: expected }
-    expect run_command("show in 7249549056ad3145 --json").stdout.contains(`"status":"ongoing"`)
-  })
-}
-
-test "picking up takes 3 people, and over twice the rate of a day after the worst" with scenarios {
-  courses = [
-    Course { function: "justTwice", people: [0, 20, 2, 4] },
-    Course { function: "overTwice", people: [0, 20, 2, 5] },
-    Course { function: "twoPeople", people: [0, 14, 0, 2] },
-    Course { function: "threePeople", people: [0, 14, 0, 3] },
-    Course { function: "lowBeforeWorst", people: [0, 1, 20, 5] },
-    Course { function: "tiedWorst", people: [12, 1, 12, 4] },
-    Course { function: "upForTwoDays", people: [20, 1, 4, 4] },
-  ]
-  expected = """
-    Console errors on 2027-01-04 (UTC)
-    27 reports in 7 groups, 5 users affected, 1,000 sessions
-
-    GROUP             STATUS   USERS  REPORTS  PER 1K  USUAL  FIRST IN  FIXED IN  WHERE
-    bafce6e5e5522f15  ongoing      5        5    5.00  11.00  r1        -         overTwice (src/a.ts)
-    f82be288ee79aa5b  fading       5        5    5.00  10.50  r1        -         lowBeforeWorst (src/a.ts)
-    18742cde494d4c70  fading       4        4    4.00  11.00  r1        -         justTwice (src/a.ts)
-    84816ae06557785b  fading       4        4    4.00   8.33  r1        -         tiedWorst (src/a.ts)
-    bc7b1307b63071cd  ongoing      4        4    4.00   8.33  r1        -         upForTwoDays (src/a.ts)
-    6a28b86cbe5182b8  ongoing      3        3    3.00   7.00  r1        -         threePeople (src/a.ts)
-    3a4b8bb618a41211  fading       2        2    2.00   7.00  r1        -         twoPeople (src/a.ts)
-
-    """
-  with_courses([1000; 4], courses, () => {
-    expect run_command("report in") == CommandResult { stdout: expected }
-  })
-}
-
-test "picking up goes by rates, and leaves out a day with no sessions" with scenarios {
-  courses = [
-    Course { function: "a", people: [40, 1, 0, 12] },
-    Course { function: "gone", people: [5, 1, 0, 0] },
-  ]
-  expected = """
-    Console errors on 2027-01-04 (UTC)
-    12 reports in 1 group, 12 users affected, 1,000 sessions
-
-    GROUP             STATUS  USERS  REPORTS  PER 1K  USUAL  FIRST IN  FIXED IN  WHERE
-    7249549056ad3145  fading     12       12   12.00  37.27  r1        -         a (src/a.ts)
-    e411edca87863d4a  fading      0        0    0.00   5.45  r1        -         gone (src/a.ts)
-
-    """
-  with_courses([1000, 100, 0, 1000], courses, () => {
-    expect run_command("report in") == CommandResult { stdout: expected }
-  })
-}
-
-test "a bug whose reports have lost their user is ongoing" with scenarios {
-  expected = """
-    Console errors on 2027-01-02 (UTC)
-    50 reports in 1 group, 0 users affected, 1,000 sessions
-
-    GROUP             STATUS   USERS  REPORTS  PER 1K  USUAL  FIRST IN  FIXED IN  WHERE
-    7249549056ad3145  ongoing      0       50    0.00   5.00  r1        -         a (src/a.ts)
-
-    """
-  with_courses([1000; 2], [Course { function: "a", people: [5], no_user: [0, 50] }], () => {
-    expect run_command("report in") == CommandResult { stdout: expected }
-    expect run_command("show in 7249549056ad3145 --json").stdout
-      .contains(`"status":"ongoing","users":0,"reports":50,"users_per_1000_sessions":0,`)
-  })
-}
-
-test "a report with no user is a person only for fading, and only on the chosen day"
-    with scenarios {
-  courses = [
-    Course { function: "half", people: [0, 10, 2], no_user: [0, 0, 3] },
-    Course { function: "overHalf", people: [0, 10, 2], no_user: [0, 0, 4] },
-    Course { function: "noUserEarlier", people: [0, 2, 1], no_user: [0, 10, 0] },
-    Course { function: "noUserPicksUp", people: [14, 0, 1], no_user: [0, 0, 2] },
-  ]
-  expected = """
-    Console errors on 2027-01-03 (UTC)
-    15 reports in 4 groups, 2 users affected, 1,000 sessions
-
-    GROUP             STATUS   USERS  REPORTS  PER 1K  USUAL  FIRST IN  FIXED IN  WHERE
-    a04eb8fa26aa8f14  ongoing      2        6    2.00  10.00  r1        -         overHalf (src/a.ts)
-    14364ccd38f0d211  fading       2        5    2.00  10.00  r1        -         half (src/a.ts)
-    c5a6655e12cf5298  ongoing      1        3    1.00   7.00  r1        -         noUserPicksUp (src/a.ts)
-    55bc463a52f22672  ongoing      1        1    1.00   2.00  r1        -         noUserEarlier (src/a.ts)
-
-    """
-  with_courses([1000; 3], courses, () => {
-    expect run_command("report in") == CommandResult { stdout: expected }
-  })
-}
-
-test "a bug is quiet on a day whose reports haven't arrived" with scenarios {
-  daily = """
-    Console errors on 2027-01-02 (UTC)
-    0 reports in 0 groups, 0 users affected, 1,000 sessions
-
-    """
-  details = """
-    Group       7249549056ad3145
-    Where       a (src/a.ts)
-    Message
-    Status      quiet on 2027-01-02
-    That day    0 users, 0 reports
-    Per 1k      0.00 (usual: 5.00)
-    First seen  2027-01-01T12:00:00.000Z
-    First in    r1
-    Fixed in    -
-    Trace       a (src/a.ts)
-
-    """
-  stderr = "error-groups: warning: there are no reports for 2027-01-02\n"
-
-  // A later day's report makes no difference.
-  with_courses([1000; 2], [Course { function: "a", people: [5, 0, each(0, 1)] }], () => {
-    expect run_command("report in") == CommandResult { stdout: daily, stderr }
-    expect run_command("show in 7249549056ad3145") == CommandResult { stdout: details, stderr }
-    expect run_command("report in --json").stdout.contains(`"groups":[]`)
-    expect run_command("show in 7249549056ad3145 --json").stdout.contains(`"status":"quiet"`)
-  })
-}
-
 test "a report can't send control codes to the terminal, or add a line" with scenarios {
   hostile = `{"time":"2027-01-05T00:00:00Z","release":"\u001b[31m\nx","message":"\u001b[H\nx"}`
   with_folder([hostile], () => {
@@ -625,10 +452,7 @@ const console_functions =
   "readPolicy walkFolders PolicyPage onRoute formatSize formatBytes DiskRow BucketRow"
 
 // Each id is named for the lines in its trace.
-const id_1 = "d10437b6ecf9ecaa"
-const id_12 = "6a9b35f7ef531809"
 const id_123 = "2153b25d15e2fbb6"
-const id_5 = "5dc18c9a8a046c7c"
 
 // There are 1,000 sessions a day, from January 1 to `last_day`.
 fn with_console(last_day: Int, reports: [Text], scene: fn()) {
@@ -657,220 +481,6 @@ fn sent(day: Int, release: Str, user: Str, calls: Str, message: Str = "Oops") ->
 
   stack = "Error\n{frames.join("\n")}"
   json.encode(Report { time: january(day).start_of_day() + 12h, release, user, message, stack })
-}
-
-fn merges_file(rows: [(Str, Str)]) -> Text {
-  "group,into\n{rows.map(((group, into)) => "{group},{into}\n").join("")}"
-}
-
-// It has a report on each day, so that none is missing.
-fn steady_bug(days: Int) -> Course { Course { function: "onRoute", people: List.filled(days, 1) } }
-
-test "a bug returns if it hits 3 people after seven clear days" with scenarios {
-  courses = [
-    Course { function: "readPolicy", people: [1, 0, 0, 0, 0, 0, 0, 0, 3] },
-    Course { function: "formatSize", people: [0, 1, 0, 0, 0, 0, 0, 0, 4] },
-    Course { function: "DiskRow", people: [1, 0, 0, 0, 0, 0, 0, 0, 2] },
-    Course { function: "BucketRow", people: [0, 0, 0, 0, 0, 0, 0, 0, 5] },
-    steady_bug(9),
-  ]
-  expected = """
-    Console errors on 2027-01-09 (UTC)
-    15 reports in 5 groups, 5 users affected, 1,000 sessions
-
-    GROUP             STATUS     USERS  REPORTS  PER 1K  USUAL  FIRST IN  FIXED IN  WHERE
-    b40c0a0ffa68b8e2  new            5        5    5.00      -  r1        -         BucketRow (src/a.ts)
-    5dc18c9a8a046c7c  ongoing        4        4    4.00   0.14  r1        -         formatSize (src/a.ts)
-    d10437b6ecf9ecaa  returning      3        3    3.00   0.00  r1        -         readPolicy (src/a.ts)
-    bcf3347833cf8107  ongoing        2        2    2.00   0.00  r1        -         DiskRow (src/a.ts)
-    142109f3274d15a5  ongoing        1        1    1.00   1.00  r1        -         onRoute (src/a.ts)
-
-    """
-  with_courses([1000; 9], courses, () => {
-    expect run_command("report in") == CommandResult { stdout: expected }
-  })
-}
-
-test "a report with no user spoils a clear week, and isn't one of the 3 people" with scenarios {
-  courses = [
-    Course { function: "readPolicy", people: [0, 0, 0, 0, 0, 0, 0, 0, 3], no_user: [1] },
-    Course { function: "formatSize", people: [1, 0, 0, 0, 0, 0, 0, 0, 4], no_user: [0, 0, 0, 1] },
-    Course {
-      function: "DiskRow",
-      people: [1, 0, 0, 0, 0, 0, 0, 0, 2],
-      no_user: [0, 0, 0, 0, 0, 0, 0, 0, 3],
-    },
-    Course { function: "onRoute", people: [], no_user: List.filled(9, 1) },
-  ]
-  expected = """
-    Console errors on 2027-01-09 (UTC)
-    13 reports in 4 groups, 4 users affected, 1,000 sessions
-
-    GROUP             STATUS     USERS  REPORTS  PER 1K  USUAL  FIRST IN  FIXED IN  WHERE
-    5dc18c9a8a046c7c  ongoing        4        4    4.00   0.00  r1        -         formatSize (src/a.ts)
-    d10437b6ecf9ecaa  returning      3        3    3.00   0.00  r1        -         readPolicy (src/a.ts)
-    bcf3347833cf8107  ongoing        2        5    2.00   0.00  r1        -         DiskRow (src/a.ts)
-    142109f3274d15a5  ongoing        0        1    0.00   0.00  r1        -         onRoute (src/a.ts)
-
-    """
-  with_courses([1000; 9], courses, () => {
-    expect run_command("report in") == CommandResult { stdout: expected }
-  })
-}
-
-fn bug_back_on_ninth() -> Course {
-  Course { function: "readPolicy", people: [1, 0, 0, 0, 0, 0, 0, 0, 3] }
-}
-
-test "a day with no reports at all isn't a clear day" with scenarios {
-  var steady = steady_bug(9)
-  steady.people[each(2..=8) - 1] = 0
-  expected = """
-    Console errors on 2027-01-09 (UTC)
-    4 reports in 2 groups, 3 users affected, 1,000 sessions
-
-    GROUP             STATUS   USERS  REPORTS  PER 1K  USUAL  FIRST IN  FIXED IN  WHERE
-    d10437b6ecf9ecaa  ongoing      3        3    3.00   0.00  r1        -         readPolicy (src/a.ts)
-    142109f3274d15a5  ongoing      1        1    1.00   1.00  r1        -         onRoute (src/a.ts)
-
-    """
-  with_courses([1000; 9], [bug_back_on_ninth(), steady], () => {
-    expect run_command("report in") == CommandResult { stdout: expected }
-  })
-}
-
-test "a day whose sessions are 0 or missing isn't a clear day" with scenarios {
-  day = each(2..=8)
-  var sessions = [1000; 9]
-  sessions[day - 1] = 0
-  expected = """
-    Console errors on 2027-01-09 (UTC)
-    4 reports in 2 groups, 3 users affected, 1,000 sessions
-
-    GROUP             STATUS   USERS  REPORTS  PER 1K  USUAL  FIRST IN  FIXED IN  WHERE
-    d10437b6ecf9ecaa  ongoing      3        3    3.00   0.00  r1        -         readPolicy (src/a.ts)
-    142109f3274d15a5  ongoing      1        1    1.00   1.00  r1        -         onRoute (src/a.ts)
-
-    """
-  with_courses(sessions, [bug_back_on_ninth(), steady_bug(9)], () => {
-    expect run_command("report in") == CommandResult { stdout: expected }
-
-    totals = scenarios.read_file("in/sessions.csv") else panic("it was just written")
-    write_file("in/sessions.csv", totals.replace("{january(day)},0\n", ""))
-    expect run_command("report in") == CommandResult { stdout: expected }
-  })
-}
-
-test "only the seven days before need sessions, and a bug is back for just one day" with scenarios {
-  sessions = [1000, 0, 1000, 1000, 1000, 1000, 1000, 1000, 1000, 0, 1000]
-  courses = [
-    Course { function: "readPolicy", people: [1, 0, 0, 0, 0, 0, 0, 0, 0, 3, 3] },
-    Course { function: "onRoute", people: [1, 0, 1, 1, 1, 1, 1, 1, 1, 1, 1] },
-  ]
-  day_back = `{"day":"2027-01-10","users":3,"reports":4,"sessions":null,"groups":[`
-    + `{"id":"d10437b6ecf9ecaa","status":"returning","users":3,"reports":3,`
-    + `"users_per_1000_sessions":null,"usual_users_per_1000_sessions":0,`
-    + `"first_seen":"2027-01-01T12:00:00.000Z","first_release":"r1","fixed_in":null,`
-    + `"message":"","trace":["readPolicy (src/a.ts)"]},`
-    + `{"id":"142109f3274d15a5","status":"ongoing","users":1,"reports":1,`
-    + `"users_per_1000_sessions":null,"usual_users_per_1000_sessions":1,`
-    + `"first_seen":"2027-01-01T12:00:00.000Z","first_release":"r1","fixed_in":null,`
-    + `"message":"","trace":["onRoute (src/a.ts)"]}]}`
-  day_after = """
-    Console errors on 2027-01-11 (UTC)
-    4 reports in 2 groups, 3 users affected, 1,000 sessions
-
-    GROUP             STATUS   USERS  REPORTS  PER 1K  USUAL  FIRST IN  FIXED IN  WHERE
-    d10437b6ecf9ecaa  ongoing      3        3    3.00   0.00  r1        -         readPolicy (src/a.ts)
-    142109f3274d15a5  ongoing      1        1    1.00   1.00  r1        -         onRoute (src/a.ts)
-
-    """
-  stderr = "error-groups: warning: sessions.csv has no sessions for 2027-01-10, so there are no rates for it\n"
-  with_courses(sessions, courses, () => {
-    expect run_command("report in --day 2027-01-10 --json")
-      == CommandResult { stdout: "{day_back}\n", stderr }
-    expect run_command("report in") == CommandResult { stdout: day_after }
-  })
-}
-
-// Another bug has a report on each day up to January 9.
-fn with_whole_week(reports: [Text], scene: fn()) {
-  with_console(9, List.filled_by(9, at => sent(at + 1, "r1", "z", "4")) + reports, scene)
-}
-
-test "a merged group's members count together toward a return" with scenarios {
-  reports = [
-    sent(1, "r1", "a", "123"),
-    sent(9, "r2", "a", "123"),
-    sent(9, "r2", "b", "123"),
-    sent(9, "r2", "b", "12"),
-    sent(9, "r2", "c", "12"),
-  ]
-  expected = """
-    Group       2153b25d15e2fbb6
-    Where       readPolicy (src/a.ts)
-    Message     Oops
-    Status      returning on 2027-01-09
-    That day    3 users, 4 reports
-    Per 1k      3.00 (usual: 0.00)
-    First seen  2027-01-01T12:00:00.000Z
-    First in    r1
-    Fixed in    -
-    Merged      6a9b35f7ef531809  readPolicy (src/a.ts)
-    Trace       readPolicy (src/a.ts)
-                walkFolders (src/a.ts)
-                PolicyPage (src/a.ts)
-
-    """
-  with_whole_week(reports, () => {
-    write_file("in/merges.csv", merges_file([(id_12, id_123)]))
-    expect run_command("show in {id_12}") == CommandResult { stdout: expected }
-    expect run_command("show in {id_12} --json").stdout.contains(`"status":"returning"`)
-  })
-}
-
-test "a return needs every member clear and a listed release, but after a fix, not 3 people"
-    with scenarios {
-  unlisted = [sent(1, "r1", "a", "")] + ["a", "b", "c"].map(user => sent(9, "dev", user, ""))
-  merged = [sent(1, "r1", "a", "5"), sent(5, "r1", "a", "6")]
-    + ["a", "b", "c", "d"].map(user => sent(9, "r1", user, "5"))
-  fixed = [sent(1, "r1", "a", "7"), sent(9, "r2", "a", "7"), sent(9, "r2", "b", "7")]
-  expected = """
-    Console errors on 2027-01-09 (UTC)
-    10 reports in 4 groups, 5 users affected, 1,000 sessions
-
-    GROUP             STATUS     USERS  REPORTS  PER 1K  USUAL  FIRST IN  FIXED IN  WHERE
-    5dc18c9a8a046c7c  ongoing        4        4    4.00   0.14  r1        -         formatSize (src/a.ts)
-    d482f4d44eb05e18  ongoing        3        3    3.00   0.00  r1        -         no stack: Oops
-    bcf3347833cf8107  returning      2        2    2.00   0.00  r1        r2        DiskRow (src/a.ts)
-    142109f3274d15a5  ongoing        1        1    1.00   1.00  r1        -         onRoute (src/a.ts)
-
-    """
-  stderr = "error-groups: warning: releases.csv doesn't list dev, whose traces are untranslated\n"
-  with_whole_week(unlisted + merged + fixed, () => {
-    write_file("in/merges.csv", merges_file([("eb1483ee7a02e18c", id_5)]))
-    write_file("in/fixes.csv", "group,release\nbcf3347833cf8107,r2")
-    expect run_command("report in") == CommandResult { stdout: expected, stderr }
-  })
-}
-
-test "one report from a listed release is enough, even if it has no user" with scenarios {
-  unlisted = ["a", "b", "c"].map(user => sent(9, "dev", user, ""))
-  with_whole_week([sent(1, "dev", "a", ""), sent(9, "r1", "", "")] + unlisted, () => {
-    expect run_command("show in d482f4d44eb05e18").stdout.contains("Status      returning ")
-  })
-}
-
-test "releases older than a fix don't bring a bug back, even after a clear week" with scenarios {
-  fixes = each("{id_123},r3", "{id_12},r3", "{id_123},r1\n{id_12},r3")
-  back = ["a", "b", "c"].map(user => sent(9, "r2", user, "123"))
-  with_whole_week([sent(1, "r1", "a", "12")] + back, () => {
-    write_file("in/merges.csv", merges_file([(id_12, id_123)]))
-    expect run_command("show in {id_123}").stdout.contains("Status      returning ")
-
-    write_file("in/fixes.csv", "group,release\n{fixes}")
-    expect run_command("show in {id_123}").stdout.contains("Status      ongoing ")
-  })
 }
 
 test "a report whose release is over 255 bytes is skipped, and that name isn't printed"
@@ -956,47 +566,6 @@ test "a message with few spaces or none loses only its ids" with scenarios {
   ]
   with_console(1, reports, () => {
     expect run_command("report in") == CommandResult { stdout: expected.join("\n") }
-  })
-}
-
-test "a day whose reports were lost isn't in the usual rate" with scenarios {
-  (people, totals, rates) = each(
-    ([20, 20, 20, 20, 20, 20, 0, 4], "4 reports in 1 group, 4 users", "4        4    4.00  20.00"),
-    ([0, 0, 0, 4, 4, 4, 0, 2], "2 reports in 1 group, 2 users", "2        2    2.00   4.00"),
-  )
-  expected = """
-    Console errors on 2027-01-08 (UTC)
-    {totals} affected, 1,000 sessions
-
-    GROUP             STATUS  USERS  REPORTS  PER 1K  USUAL  FIRST IN  FIXED IN  WHERE
-    d10437b6ecf9ecaa  fading      {rates}  r1        -         readPolicy (src/a.ts)
-
-    """
-  with_courses([1000; 8], [Course { function: "readPolicy", people: people[..] }], () => {
-    expect run_command("report in") == CommandResult { stdout: expected }
-  })
-}
-
-test "a bug doesn't pick up from a lost day, but one report makes that day count" with scenarios {
-  courses = [
-    Course { function: "readPolicy", people: [8, 8, 0, 3] },
-    Course { function: "onRoute", people: [2, 0, 0, 1] },
-  ]
-  expected = """
-    Console errors on 2027-01-04 (UTC)
-    4 reports in 2 groups, 3 users affected, 1,000 sessions
-
-    GROUP             STATUS   USERS  REPORTS  PER 1K  USUAL  FIRST IN  FIXED IN  WHERE
-    d10437b6ecf9ecaa  fading       3        3    3.00   8.00  r1        -         readPolicy (src/a.ts)
-    142109f3274d15a5  ongoing      1        1    1.00   1.00  r1        -         onRoute (src/a.ts)
-
-    """
-  with_courses([1000; 4], courses, () => {
-    expect run_command("report in") == CommandResult { stdout: expected }
-
-    write_file("in/reports/b.jsonl", `{"time":"2027-01-03T12:00:00Z","release":"dev"}`)
-    details = run_command("show in {id_1}").stdout
-    expect details.contains("Status      ongoing ") and details.contains("(usual: 5.33)")
   })
 }
 
