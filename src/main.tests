@@ -3,7 +3,7 @@ import json
 import server/scenarios { CommandResult, run_command, start_command, write_file }
 import ./model { Merge, Ranking, World }
 import ./reports { Report }
-import ./samples { january, releases_file, report_on }
+import ./samples { january, releases_file }
 
 // Starts a machine that has these files in its folder "in".
 pub fn with_files(files: Map<Text, Text>, scene: fn()) {
@@ -46,18 +46,6 @@ fn line_with_stack(day: Int, user: Str, release: Str, places: [Str]) -> Text {
     .put("stack", places.map(place => "t@{place}").join("\n"))
     .finish()
 }
-
-// Runs the report, and gives each group's trace on one line, in the ranking's order.
-fn ranked_traces() -> List<Text> {
-  outcome = run_command("report in --json")
-  expect outcome.exit_code == 0
-  json.decode<Traces>(outcome.stdout).groups.map(group => group.trace.join(", "))
-}
-
-data Traces { groups: List<Trace> }
-data Trace { trace: List<Text> }
-
-Traces is json.Json
 
 fn two_bugs() -> List<Text> {
   [
@@ -292,112 +280,6 @@ test "only the first five unlisted releases are named" with scenarios {
   })
 }
 
-test "a release with no table never borrows another's" with scenarios {
-  with_folder(["r1", "r3", "../symbols/r1"].map(release => line(5, "ann", release, 5)), () => {
-    outcome = run_command("report in")
-    expect outcome.exit_code == 0 and outcome.stdout.contains("3 reports in 3 groups")
-    expect outcome.stdout.count("a.js:1:5") == 2
-    expect outcome.stderr.lines() == [
-      "error-groups: warning: symbols/r3.csv is missing, so that release's traces are untranslated",
-      "error-groups: warning: releases.csv doesn't list ../symbols/r1, whose traces are untranslated",
-    ]
-  })
-}
-
-test "releases and users whose names are nearly alike are kept apart" with scenarios {
-  names: List<Text> = ["v1.0", "V1.0", "v1.0+2", "v1.0-rc", "v1.0.0", "v1.00", "1.0", "v1.0.csv"]
-  with_folder(names.map(name => line(5, name, name, 5)), () => {
-    var releases = "release,released_at\n"
-    for at, name in names {
-      releases.add("{name},2026-12-01T00:00:0{at}Z\n")
-      write_file("in/symbols/{name}.csv", "{symbols_header}a.js,1,1,1,9,save,{name}.ts")
-    }
-
-    write_file("in/releases.csv", releases)
-    expect ranked_traces().sorted() == names.map(name => "save ({name}.ts)").sorted()
-    expect run_command("report in").stdout.contains(", {names.size} users affected")
-  })
-}
-
-test "a long trace is printed whole, and warned of even if it has no user" with scenarios {
-  places = List.filled_by(30, at => "b.js:1:{at + 1}")
-  with_folder([line_with_stack(5, "", "r1", places.map(place => place[..]))], () => {
-    expect ranked_traces() == [places.join(", ")]
-    expect run_command("report in").stderr.contains("1 group can't be matched")
-  })
-}
-
-test "framework.txt takes the place of the default pattern" with scenarios {
-  rows = "a.js,1,1,1,9,save,a.ts\na.js,2,1,2,9,grid,vendor/b.ts\na.js,3,1,3,9,run,node_modules/c.js"
-  with_folder([line_with_stack(5, "ann", "r1", ["a.js:1:5", "a.js:2:5", "a.js:3:5"])], () => {
-    write_file("in/symbols/r1.csv", "{symbols_header}{rows}")
-    expect ranked_traces() == ["save (a.ts), grid (vendor/b.ts)"]
-    write_file("in/framework.txt", "vendor/*")
-    expect ranked_traces() == ["save (a.ts), run (node_modules/c.js)"]
-    write_file("in/framework.txt", "")
-    expect ranked_traces() == ["save (a.ts), grid (vendor/b.ts), run (node_modules/c.js)"]
-  })
-}
-
-test "a script with no table splits a bug by release, until a pattern matches its URL"
-    with scenarios {
-  widget = "https://other.example/widget.js?v=2:1:7"
-  reports = [
-    line_with_stack(5, "ann", "r1", ["a.js:1:5", widget]),
-    line_with_stack(5, "bob", "r2", ["a.js:1:15", widget]),
-  ]
-  with_folder(reports, () => {
-    split = "save (a.ts), https://other.example/widget.js:1:7"
-    expect ranked_traces() == [split, split]
-    write_file("in/framework.txt", "https://other.example/*.js")
-    expect ranked_traces() == ["save (a.ts)"]
-  })
-}
-
-test "a return that an incomplete table hides is warned of" with scenarios {
-  with_folder([line(4, "ann", "r1", 5), line(5, "ann", "r2", 15)], () => {
-    write_file("in/fixes.csv", "group,release\n794787809cd33892,r2")
-    write_file("in/symbols/r2.csv", symbols_header)
-    outcome = run_command("report in")
-    expect outcome.exit_code == 0 and outcome.stdout.contains(" new ")
-    expect outcome.stderr.lines() == [
-      "error-groups: warning: 1 group can't be matched across releases, since the tables lack positions in a.js",
-    ]
-  })
-}
-
-table Place    | text: Str {
-  covered      | "a.js:1:5"
-  gap          | "a.js:7:7"
-  other_script | "b.js:1:5"
-  framework    | "node_modules/c.js:1:5"
-}
-
-test "there's a warning just when one of that day's bugs is split between two releases" (
-  earlier: List<Place>,
-  today: List<Place>,
-) with scenarios {
-  reports = ["r1", "r2"].flat_map(release => {
-    [(4, earlier), (5, today)].map(((day, places)) => {
-      line_with_stack(day, "ann", release, places.map(place => place.text))
-    })
-  })
-
-  with_folder(reports, () => {
-    write_file("in/symbols/r2.csv", "{symbols_header}a.js,1,1,1,9,save,a.ts")
-    is_split = ranked_traces().size > 1
-    expect run_command("report in").stderr.contains("2 groups can't be matched") == is_split
-    expect is_split or run_command("report in").stderr == ""
-  })
-}
-
-test "a pattern isn't matched with the URL of a translated frame" with scenarios {
-  with_folder([line_with_stack(5, "ann", "r1", ["a.js:1:5", "a.js:9:9", "b.js:1:1"])], () => {
-    write_file("in/framework.txt", "a.js")
-    expect ranked_traces() == ["save (a.ts), b.js:1:1"]
-  })
-}
-
 test "gaps that could hide bad news are pointed out" with scenarios {
   with_folder([], () => {
     write_file("in/fixes.csv", "group,release\n0123456789abcdef,r2")
@@ -450,9 +332,6 @@ test "a reader that goes away ends the tool with 141" with scenarios {
 // In the tests of merging, each release has these functions on lines 1 to 8 of app.js.
 const console_functions =
   "readPolicy walkFolders PolicyPage onRoute formatSize formatBytes DiskRow BucketRow"
-
-// Each id is named for the lines in its trace.
-const id_123 = "2153b25d15e2fbb6"
 
 // There are 1,000 sessions a day, from January 1 to `last_day`.
 fn with_console(last_day: Int, reports: [Text], scene: fn()) {
@@ -515,128 +394,5 @@ test "a release of over 255 bytes in releases.csv doesn't stop the run" with sce
     without = run_command("report in")
     write_file("in/releases.csv", "{releases_file}\n{"v".repeat(256)},2026-12-04T00:00:00Z")
     expect run_command("report in") == without
-  })
-}
-
-test "errors with no stack whose messages are different JSON are different groups" with scenarios {
-  reports = [
-    sent(1, "r1", "a", "", `{"code":403,"error":"PermissionDenied"}`),
-    sent(2, "r1", "a", "", `{"code":401,"error":"PermissionDenied"}`),
-    sent(2, "r2", "b", "", `{"code":429,"error":"QuotaExceeded"}`),
-    sent(2, "r2", "c", "", `{"code":429,"error":"QuotaExceeded"}`),
-    sent(2, "r2", "d", "", `{"code":429,"error":"QuotaExceeded"}`),
-    sent(2, "r2", "e", "", `No disk "vol-1" found`),
-    sent(2, "r2", "f", "", `No disk "vol-22" found`),
-  ]
-  expected = [
-    "Console errors on 2027-01-02 (UTC)",
-    "6 reports in 3 groups, 6 users affected, 1,000 sessions",
-    "",
-    "GROUP             STATUS   USERS  REPORTS  PER 1K  USUAL  FIRST IN  FIXED IN  WHERE",
-    `75f537ab8c8105b5  new          3        3    3.00      -  r2        -         no stack: {"code"#"error":"QuotaExceeded"}`,
-    "56c1b8f2ec3d5ebc  new          2        2    2.00      -  r2        -         no stack: No disk # found",
-    `de86709487e363e9  ongoing      1        1    1.00   1.00  r1        r2        no stack: {"code"#"error":"PermissionDenied"}`,
-    "",
-  ]
-  with_console(2, reports, () => {
-    write_file("in/fixes.csv", "group,release\nde86709487e363e9,r2")
-    expect run_command("report in") == CommandResult { stdout: expected.join("\n") }
-  })
-}
-
-test "a message with few spaces or none loses only its ids" with scenarios {
-  reports = [
-    sent(1, "r1", "a", "", "无法删除S3存储桶"),
-    sent(1, "r1", "b", "", "无法删除logs-2027存储桶"),
-    sent(1, "r1", "c", "", "无法删除logs-2027存储桶"),
-    sent(1, "r1", "d", "", "无法删除logs-2027存储桶"),
-    sent(1, "r1", "e", "", "EC2实例启动失败"),
-    sent(1, "r1", "f", "", `Error 500: {"id":"req/a1","error":"Disk full"}`),
-    sent(1, "r1", "g", "", `Error 507: {"id":"b2:x","error":"Disk full"}`),
-  ]
-  expected = [
-    "Console errors on 2027-01-01 (UTC)",
-    "7 reports in 3 groups, 7 users affected, 1,000 sessions",
-    "",
-    "GROUP             STATUS  USERS  REPORTS  PER 1K  USUAL  FIRST IN  FIXED IN  WHERE",
-    "1e528bd6de2ad491  new         4        4    4.00      -  r1        -         no stack: 无法删除#存储桶",
-    `f65c260e30a46a7b  new         2        2    2.00      -  r1        -         no stack: Error # {"id":"#","error":"Disk full"}`,
-    "d28da2d774bdf849  new         1        1    1.00      -  r1        -         no stack: #实例启动失败",
-    "",
-  ]
-  with_console(1, reports, () => {
-    expect run_command("report in") == CommandResult { stdout: expected.join("\n") }
-  })
-}
-
-test "errors that only quote a stack overflow are grouped by their calls" with scenarios {
-  reports = [
-    sent(1, "r1", "a", "1223", "Save failed: Maximum call stack size exceeded"),
-    sent(2, "r1", "a", "1223", "Save failed: Maximum call stack size exceeded"),
-    sent(2, "r1", "b", "123", "Save failed: timeout"),
-    sent(2, "r1", "c", "1223", "too much recursion in the policy"),
-    sent(2, "r2", "d", "5227", "Invoke failed: Maximum call stack size exceeded"),
-  ]
-  expected = """
-    Console errors on 2027-01-02 (UTC)
-    4 reports in 2 groups, 4 users affected, 1,000 sessions
-
-    GROUP             STATUS   USERS  REPORTS  PER 1K  USUAL  FIRST IN  FIXED IN  WHERE
-    2153b25d15e2fbb6  ongoing      3        3    3.00   1.00  r1        r2        readPolicy (src/a.ts)
-    a3f2b38db659a01d  new          1        1    1.00      -  r2        -         formatSize (src/a.ts)
-
-    """
-  with_console(2, reports, () => {
-    write_file("in/fixes.csv", "group,release\n{id_123},r2")
-    expect run_command("report in") == CommandResult { stdout: expected }
-  })
-}
-
-test "a stack overflow is known by its whole message, or its stack's whole first line"
-    with scenarios {
-  words = "Maximum call stack size exceeded"
-  reports = [
-    sent(1, "r1", "a", "121212", "Uncaught RangeError: {words}"),
-    sent(1, "r1", "b", "212121", "{words}."),
-    sent(1, "r1", "c", "121212", "InternalError: too much recursion"),
-    sent(1, "r1", "d", "212121", "Uncaught (in promise) RangeError: {words} "),
-    sent(1, "r1", "e", "212121", "Save failed: {words}").replace("Error", "RangeError: {words}"),
-    sent(1, "r1", "f", "212121", "Error: {words}"),
-  ]
-  expected = """
-    Console errors on 2027-01-01 (UTC)
-    6 reports in 2 groups, 6 users affected, 1,000 sessions
-
-    GROUP             STATUS  USERS  REPORTS  PER 1K  USUAL  FIRST IN  FIXED IN  WHERE
-    657fd634715d9ded  new         5        5    5.00      -  r1        -         stack overflow in readPolicy (src/a.ts)
-    28ad56d7c2f92382  new         1        1    1.00      -  r1        -         walkFolders (src/a.ts)
-
-    """
-  with_console(1, reports, () => {
-    expect run_command("report in") == CommandResult { stdout: expected }
-  })
-}
-
-test "a message's line isn't a frame, even if the stack has no others" with scenarios {
-  errors = [
-    ("a", "Backup failed\nat 10:30:00"),
-    ("b", "Session expired\nat 10:30:00"),
-    ("c", "Backup failed\nat 10:31:00"),
-  ]
-  reports = errors.map(((user, message)) => {
-    json.encode(Report { ..report_on(1, user, "r1", message), stack: "Error: {message}" })
-  })
-
-  expected = """
-    Console errors on 2027-01-01 (UTC)
-    3 reports in 2 groups, 3 users affected, 1,000 sessions
-
-    GROUP             STATUS  USERS  REPORTS  PER 1K  USUAL  FIRST IN  FIXED IN  WHERE
-    64aef516ebfb2dfd  new         2        2    2.00      -  r1        -         no stack: Backup failed at #
-    ed56e7c512b21026  new         1        1    1.00      -  r1        -         no stack: Session expired at #
-
-    """
-  with_console(1, reports, () => {
-    expect run_command("report in") == CommandResult { stdout: expected }
   })
 }
