@@ -49,6 +49,7 @@ const numbered_functions: List<Text> = [
 ]
 
 // Each id is named for its group's calls. An untranslated frame makes a group for each release.
+// A group that has no name here is only in one test, which gives its id in hex.
 pub const id_1 = "d10437b6ecf9ecaa"
 pub const id_12 = "6a9b35f7ef531809"
 pub const id_123 = "2153b25d15e2fbb6"
@@ -69,6 +70,19 @@ pub const id_67 = "612e87f3922d7b5b"
 pub const id_7 = "bcf3347833cf8107"
 pub const id_8 = "b40c0a0ffa68b8e2"
 pub const id_no_calls = "d482f4d44eb05e18"  // with the message "Oops"
+
+// On January 2, the last day with sessions, id_1 is ongoing and id_2 is new.
+pub fn two_bugs() -> Folder {
+  reports = [
+    sent(1, "ann", "r1", "1"),
+    sent(2, "ann", "r1", "1"),
+    sent(2, "ann", "r2", "1"),
+    sent(2, "bob", "r2", "1"),
+    sent(2, "bob", "r2", "2"),
+    sent(3, "cy", "r2", "2"),
+  ]
+  Folder { sessions: [1000, 2000], reports }
+}
 
 pub const symbols_header = "script,start_line,start_column,end_line,end_column,function,source\n"
 
