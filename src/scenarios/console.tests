@@ -6,11 +6,12 @@ import ../main { with_files }
 import ../reports { Report }
 import ../samples { january, releases_file }
 
-// The releases are r1, r2 and r3, oldest first, and each has a table.
+// The releases are r1, r2 and r3, oldest first.
 pub data Folder {
   sessions: List<Int>,  // each day's total, from January 1
   reports: List<Report> = [],
   courses: List<Course> = [],
+  releases_with_tables: List<Text> = ["r1", "r2", "r3"],
 }
 
 // A bug in r1 that throws in `function`, which may have any name. For each day from January 1, it
@@ -123,7 +124,7 @@ fn Folder.files(self) -> Map<Text, Text> {
   files["reports/a.jsonl"] = reports.map(report => json.encode(report)).join("\n")
   files["sessions.csv"] = "date,sessions\n"
   for at, total in @sessions { files["sessions.csv"].add("{january(at + 1)},{total}\n") }
-  for release in ["r1", "r2", "r3"] {
+  for release in @releases_with_tables {
     files["symbols/{release}.csv"] = symbols_file(functions, release)
   }
 

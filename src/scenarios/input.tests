@@ -1,9 +1,58 @@
-// Faulty input that is skipped or stops the run, and gaps in the input that get a warning.
+// Reading the folder: what is counted, what is skipped, what stops the run and what gets a warning.
 import json
 import server/scenarios { CommandResult, run_command, write_file }
 import ../reports { Report }
 import ../samples { releases_file }
-import ./console { Folder, id_1, id_no_calls, refusal, sent, symbols_header, two_bugs, with_folder }
+import ./console {
+  Folder, id_1, id_2, id_no_calls, refusal, sent, symbols_header, two_bugs, with_folder,
+}
+
+test "a report's day is in UTC, whatever zone its time is written in" with scenarios {
+  lines = [
+    ("2027-01-02T05:29:59+05:30", "a", "1"),
+    ("2027-01-01T16:00:00-08:00", "b", "1"),
+    ("2027-01-02T23:59:59Z", "c", "1"),
+    ("2027-01-02T05:30:00+05:30", "d", "2"),
+    ("2027-01-02T16:00:00-08:00", "e", "2"),
+  ].map(((time, user, calls)) => {
+    json.encode(sent(9, user, "r1", calls)).replace("2027-01-09T12:00:00.000Z", time)
+  })
+
+  expected = """
+    Console errors on 2027-01-02 (UTC)
+    3 reports in 2 groups, 3 users affected, 1,000 sessions
+
+    GROUP             STATUS   USERS  REPORTS  PER 1K  USUAL  FIRST IN  FIXED IN  WHERE
+    {id_1}  ongoing      2        2    2.00   1.00  r1        -         readPolicy (src/a.ts)
+    {id_2}  new          1        1    1.00      -  r1        -         walkFolders (src/a.ts)
+
+    """
+  with_folder(Folder { sessions: [1000; 2] }, () => {
+    write_file("in/reports/a.jsonl", lines.join("\n"))
+    expect run_command("report in") == CommandResult { stdout: expected }
+  })
+}
+
+test "each .jsonl file that isn't hidden is read, and a repeated report counts twice"
+    with scenarios {
+  lines = ["a", "b", "c", "d"].map(user => json.encode(sent(1, user, "r1", "1")))
+  stdout = """
+    Console errors on 2027-01-01 (UTC)
+    3 reports in 1 group, 2 users affected, 1,000 sessions
+
+    GROUP             STATUS  USERS  REPORTS  PER 1K  USUAL  FIRST IN  FIXED IN  WHERE
+    {id_1}  new         2        3    2.00      -  r1        -         readPolicy (src/a.ts)
+
+    """
+  stderr = "error-groups: warning: reports/c.json: skipped, since it isn't a .jsonl file\n"
+  with_folder(Folder { sessions: [1000] }, () => {
+    write_file("in/reports/a.jsonl", lines[0])
+    write_file("in/reports/b.jsonl", lines[..2].join("\n"))
+    write_file("in/reports/c.json", lines[2])
+    write_file("in/reports/.d.jsonl", lines[3])
+    expect run_command("report in") == CommandResult { exit_code: 1, stdout, stderr }
+  })
+}
 
 test "damaged reports are named, and the rest are counted" with scenarios {
   sound = ["ann", "bob"].map(user => json.encode(sent(1, user, "r1", "1")))

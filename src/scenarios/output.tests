@@ -39,6 +39,26 @@ test "the table goes by people, and has a fading group that the totals leave out
   })
 }
 
+test "--top counts the groups that it leaves out, and a tiny rate isn't shown as zero"
+    with scenarios {
+  reports = [sent(1, "a", "r1", "1"), sent(1, "b", "r1", "1")]
+    + List.filled(4, sent(1, "a", "r1", "2"))
+    + [sent(1, "c", "r1", "3"), sent(1, "d", "r1", "5")]
+  expected = """
+    Console errors on 2027-01-01 (UTC)
+    8 reports in 4 groups, 4 users affected, 5,000,000 sessions
+
+    GROUP             STATUS  USERS  REPORTS  PER 1K  USUAL  FIRST IN  FIXED IN  WHERE
+    {id_1}  new         2        2   <0.01      -  r1        -         readPolicy (src/a.ts)
+    {id_2}  new         1        4   <0.01      -  r1        -         walkFolders (src/a.ts)
+    and 2 more groups
+
+    """
+  with_folder(Folder { sessions: [5_000_000], reports }, () => {
+    expect run_command("report in --top 2") == CommandResult { stdout: expected }
+  })
+}
+
 test "FIXED IN is the newest fix, whichever row it's in" with scenarios {
   rows = each(["r1", "r2", "r3"], ["r3", "r2", "r1"], ["r1", "r3", "r2"])
     .map(release => "{id_1},{release}")
