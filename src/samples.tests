@@ -23,7 +23,7 @@ pub fn release(number: Int) -> Release {
   three_releases().get("r{number}") else panic("the releases are r1 to r3")
 }
 
-pub fn group_of(reports: [Report]) -> Group {
+pub fn group_from(reports: [Report]) -> Group {
   var groups = Groups()
   for report in reports { groups.add(:no_stack("Error"), report) }
   groups.by_id.value_at(0)

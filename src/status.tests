@@ -1,11 +1,11 @@
-import ./samples { group_of, january, release, report_on }
+import ./samples { group_from, january, release, report_on }
 import ./trend { Rate }
 
 const no_trend = Trend { today: none, today_at_most: none, before: none, after_worst: [] }
 
 // Gives the status on January 5. Each report is a day and a release's number.
 fn status_after(reports: [(Int, Int)], fixes: [Int], trend: Trend = no_trend) -> Status {
-  group = group_of(reports.map(((day, number)) => report_on(day, "ann", "r{number}")))
+  group = group_from(reports.map(((day, number)) => report_on(day, "ann", "r{number}")))
   Status.of(
     group,
     january(5),

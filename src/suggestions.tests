@@ -64,7 +64,7 @@ test "an outline's owner goes by the earliest report with that outline, and not 
   expect suggested(sightings, [row("c", "ab"), row("cd", "axb")]) == [row("ab", "axb")]
 }
 
-// The rest of this file is a slow model, in the ticket's words.
+// The rest of this file is a slow model of the rule as README.md gives it.
 data Outlined { outline: Text, day: Int, group: Text }
 
 fn slow_group(id: Str, rows: [Suggestion]) -> Text {

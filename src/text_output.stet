@@ -5,7 +5,8 @@ import ./daily { Daily, Entry }
 import ./suggestions { Suggestion }
 import ./trend { Rate }
 
-const max_summary_bytes = 100
+// In the ranking, FIRST IN and WHERE are cut to this, since a report can make either very long.
+const max_cell_bytes = 100
 
 pub fn daily_report(daily: Daily, top: Size?) -> Text {
   heading = "Console errors on {daily.day} (UTC)\n{totals(daily)}\n"
@@ -83,7 +84,7 @@ fn rate_text(rate: Rate?) -> Text {
 }
 
 fn shortened(text: Str) -> Text {
-  if text.size <= max_summary_bytes { text } else { "{text.first_bytes(max_summary_bytes)}..." }
+  if text.size <= max_cell_bytes { text } else { "{text.first_bytes(max_cell_bytes)}..." }
 }
 
 test "a rare bug's rate isn't shown as zero" {

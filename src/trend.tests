@@ -1,5 +1,5 @@
 import ./reports { Report }
-import ./samples { group_of, january, report_on }
+import ./samples { group_from, january, report_on }
 
 // Takes the users and sessions of each day from January 1, and gives the trend on the last.
 // Another group has a report on each day, so that none is lost.
@@ -11,7 +11,7 @@ fn trend_after(days: [(Int, Int)]) -> Trend {
     totals.add("{january(at + 1)},{sessions}\n")
   }
 
-  Trend.of(group_of(reports), january(days.size), Sessions.parse(totals), groups)
+  Trend.of(group_from(reports), january(days.size), Sessions.parse(totals), groups)
 }
 
 test "a bug fades when its rate halves" {
