@@ -1,8 +1,8 @@
 // The releases in which people say that they fixed each group.
 import csv
+import ./group_id { GroupId }
 import ./merges { Merges }
 import ./releases { Release, Releases }
-import ./signature { GroupId }
 
 pub type Fixes { by_group: Map<Text, List<Release>>, recorded_ids: Set<Text> }
 

@@ -1,7 +1,7 @@
 // The groups that people say are one bug.
 import csv
 import system
-import ./signature { GroupId }
+import ./group_id { GroupId }
 
 // For each id that's merged into another, `ends` has the id at the end of its chain.
 pub type Merges { ends: Map<Text, Text> = Map() }

@@ -1,9 +1,9 @@
 // Reduces a report to what it shares with every other report of the same bug.
-import codec
 import json { Json }
-import sha256
-import unicode
 import ./framework { Framework }
+import ./group_id { hashed_id }
+import ./masking { masked_message }
+import ./overflow { is_stack_overflow }
 import ./recursion
 import ./reports { Report, ShortReleaseName }
 import ./stack { Location, Position }
@@ -54,7 +54,7 @@ pub fn Signature.of(report: Report, symbols: Table, framework: Framework) -> Sig
     prove frame.stands_for(locations[at], symbols)
   }
 
-  if frames.is_empty() { return :no_stack(without_ids(report.message else "")) }
+  if frames.is_empty() { return :no_stack(masked_message(report.message else "")) }
 
   // If every frame is the framework's, they're all there is to tell this error from others.
   if frames.any(frame => not framework.owns(frame.file())) {
@@ -95,19 +95,6 @@ spec fn file_at(location: Location, symbols: Table) -> Str {
   if symbols.translate(location) is some(function) { function.source } else { location.script }
 }
 
-fn is_stack_overflow(report: Report) -> Bool {
-  // A report may have no message, but Chrome also puts it on the stack's first line.
-  says_overflow(report.message else "") or says_overflow((report.stack else "").cut('\n').0)
-}
-
-// The whole text has to be a browser's, since an ordinary error can quote its words.
-fn says_overflow(text: Str) -> Bool {
-  sentence = unicode.trim(text).trim_suffix(".")
-  thrown = sentence.strip_prefix("Uncaught (in promise) ") else sentence.trim_prefix("Uncaught ")
-  words = thrown.strip_prefix("RangeError: ") else thrown.trim_prefix("InternalError: ")
-  words == "Maximum call stack size exceeded" or words == "too much recursion"
-}
-
 fn translate(location: Location, symbols: Table) -> Frame {
   claim result.stands_for(location, symbols)
   claim result.file() == file_at(location, symbols)
@@ -132,54 +119,9 @@ pub fn Frame.describe(self) -> Text {
   }
 }
 
-fn without_ids(message: Str) -> Text {
-  var kept = ""
-  for word in message.words() {
-    if not kept.is_empty() { kept.push(' ') }
-
-    // In JSON, or a language that has no spaces, one word can be the whole message.
-    if word.contains(`":`) or not word.is_ascii() {
-      kept.add(masked_by_piece(word))
-    } else {
-      kept.add(masked(word))
-    }
-  }
-
-  kept
-}
-
-// Cuts the word at its double quotes and its characters outside ASCII, which are all kept.
-fn masked_by_piece(word: Str) -> Text {
-  var kept = "", piece = ""
-  for char in word.chars {
-    if char == '"' or char.utf8_size() > 1 {
-      kept.add(masked(piece))
-      kept.push_char(char)
-      piece.clear()
-    } else {
-      piece.push_char(char)
-    }
-  }
-
-  kept + masked(piece)
-}
-
-// Text that has a digit is likely to be an id, a count or a time.
-fn masked(text: Str) -> Str {
-  if text.bytes.any(byte => byte.is_digit()) { "#" } else { text }
-}
-
-const id_size = 16
-
-pub type GroupId = Text
-  where it.size == id_size and it.bytes.all(byte => byte is '0'..='9' | 'a'..='f'),
-    "must be a group's id, as the report prints it"
-
 // People record fixes by this id, so it has to stay the same from one version of this program to
 // the next. Renaming a case or a field inside a Signature would change it.
-pub fn Signature.id(self) -> Text {
-  codec.hex(sha256.sha256(json.encode(self))).first_bytes(id_size)
-}
+pub fn Signature.id(self) -> Text { hashed_id(json.encode(self)) }
 
 // Says in one line where the error happens.
 pub fn Signature.summary(self) -> Text {

@@ -303,7 +303,7 @@ test "a stack overflow with no cycle in sight is grouped by its calls" {
   expect sign(table_of("r1", "ab"), [20, 10], "too much recursion") == :calls(own_frames("ba"))
 }
 
-test "with no stack, the message is compared without its ids" {
+test "with no stack, the message is compared without its words that have a digit" {
   expect sign(Table.empty("r1"), [], "No disk  vol-0a1f after 30s")
     == :no_stack("No disk # after #")
 }
@@ -317,7 +317,7 @@ table Divider | text: Str {
   emoji       | "💥"
 }
 
-table Piece | text: Str | is_id: Bool {
+table Piece | text: Str | is_masked: Bool {
   empty     | ""        | false
   name      | "Denied"  | false
   symbols   | ":[],"    | false
@@ -325,10 +325,12 @@ table Piece | text: Str | is_id: Bool {
   resource  | "vol-0a"  | true
 }
 
-test "JSON and text outside ASCII keep all but their ids" (parts: List<(Divider, Piece)>) {
+test "JSON and text outside ASCII keep all but their pieces with a digit" (
+  parts: List<(Divider, Piece)>,
+) {
   text = parts.map(((divider, piece)) => divider.text + piece.text).join("")
   kept = parts
-    .map(((divider, piece)) => divider.text + if piece.is_id { "#" } else { piece.text })
+    .map(((divider, piece)) => divider.text + if piece.is_masked { "#" } else { piece.text })
     .join("")
   for start in [`{"error":`, "失败"] {
     expect sign(Table.empty("r1"), [], "HTTP 500 {start}{text} \"vol-1\"")

@@ -29,7 +29,7 @@ test "errors with no stack whose messages are different JSON are different group
   })
 }
 
-test "a message with few spaces or none loses only its ids" with scenarios {
+test "a message with few spaces or none loses only its pieces with a digit" with scenarios {
   reports = [
     sent(1, "a", "r1", "", "无法删除S3存储桶"),
     sent(1, "b", "r1", "", "无法删除logs-2027存储桶"),
