@@ -101,6 +101,14 @@ test "frames above a message aren't taken for the error's type" {
   expect sign_stack(table_of("r1", "ab"), text, message) == :calls(own_frames("ab"))
 }
 
+test "frames above the stack's first colon are lost if the report's message follows it" {
+  r1 = table_of("r1", "ab")
+  above = "{chrome_stack("Error", [10])}\nCaused by: offline"
+  message = each("offline", "Save failed: offline")
+  expect sign_stack(r1, above, message) == :no_stack(message)
+  expect sign_stack(r1, chrome_stack(above, [20]), message) == :calls(own_frames("b"))
+}
+
 test "a report whose message repeats its own stack keeps its frames" {
   text = each(chrome_stack("Error: offline", [10]), "t@app.js:1:10")
   message = each("", "save failed: ") + text
