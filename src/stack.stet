@@ -22,19 +22,35 @@ pub fn parse(stack: Str, message: Str) -> List<Location> {
   })
 }
 
-// Chrome begins a stack with "TypeError: MESSAGE", and the message may quote other frames. The
-// report's copy of it may have the error's type in front too.
+// Chrome begins a stack with "TypeError: MESSAGE", and the message may quote other frames. This
+// gives what's below the message, or none if the report's own doesn't show where that is.
 fn below_message(stack: Str, message: Str) -> Str? {
   (heading, some(body)) = stack.cut_text(": ") else return none
-  has_whole_message = body.starts_with(message)
-  quoted = if has_whole_message { message } else { try message.cut_text(": ").1 }
-  rest = try body.strip_prefix(quoted)
-  ends_its_line = rest.cut('\n').0.is_blank()
 
-  // A copy of the stack would have the error's type too.
-  follows_type = has_whole_message and not heading.has('\n')
-  is_copy_of_stack = not follows_type and rest.is_blank() and quoted.lines().any(is_chrome_frame)
-  if ends_its_line and not is_copy_of_stack { rest } else { none }
+  // The report's message has its own heading, as in "Uncaught TypeError: MESSAGE". A copy of the
+  // whole stack has one too.
+  if not body.starts_with(message) {
+    return below_unless_copied(body, try message.cut_text(": ").1)
+  }
+
+  // The first ": " is further down, as in "Caused by: MESSAGE", so the heading isn't an error's
+  // type. Any frames in it are lost, which README.md gives as a limit.
+  if heading.has('\n') { return below_unless_copied(body, message) }
+
+  // The stack is "TypeError: ", just the report's message, and then any frames.
+  below_lines(body, message)
+}
+
+// Gives what follows `quoted`, if `text` begins with it and nothing else is on its last line.
+fn below_lines(text: Str, quoted: Str) -> Str? {
+  rest = try text.strip_prefix(quoted)
+  if rest.cut('\n').0.is_blank() { rest } else { none }
+}
+
+// If `quoted` has frames and runs to the stack's end, it's taken for a copy of the stack's own.
+fn below_unless_copied(text: Str, quoted: Str) -> Str? {
+  rest = try below_lines(text, quoted)
+  if rest.is_blank() and quoted.lines().any(is_chrome_frame) { none } else { rest }
 }
 
 fn is_chrome_frame(line: Str) -> Bool {
