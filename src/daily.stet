@@ -247,26 +247,3 @@ pub fn losing_users_never_fades(history: History, id: Str, group: Group, strippe
   proof fades_with_users_too(group, stripped, history.day, history.sessions, history.groups)
   with_users.status is :fading or without.status is not :fading
 }
-
-// Lists the gaps in the input that could make a bad day look like a good one.
-pub fn History.warnings(self) -> List<Text> {
-  var warnings = List<Text>()
-  if @sessions.on(@day) is none {
-    warnings.push("sessions.csv has no sessions for {@day}, so there are no rates for it")
-  }
-
-  if not @groups.has_reports_on(@day) { warnings.push("there are no reports for {@day}") }
-
-  unmatched = @fixes.ids().filter(id => not @groups.by_id.has(@group_of(id)))
-  if not unmatched.is_empty() {
-    warnings.push("fixes.csv names groups that have no reports: {unmatched.join(", ")}")
-  }
-
-  member_ids = Set.of(@groups.members.map((_, member) => member.id))
-  unseen = @groups.merges.ids().filter(id => not member_ids.has(id))
-  if not unseen.is_empty() {
-    warnings.push("merges.csv names ids that have no reports: {unseen.join(", ")}")
-  }
-
-  warnings
-}

@@ -39,10 +39,12 @@ pub fn load(folder: Path, chosen_day: Date?) -> Loaded {
   }
 
   for name in io.list_names("{folder}/reports") { loader.read_reports(folder, name) }
+  warnings = loader.warnings + loader.unlisted_warning() + loader.uncovered_warning()
+  history = History { day, groups: take loader.groups, releases, fixes: recorded, sessions }
   Loaded {
-    warnings: loader.warnings + loader.unlisted_warning() + loader.uncovered_warning(),
+    warnings: warnings + gap_warnings(history),
     has_skipped_input: loader.has_skipped_input,
-    history: History { day, groups: take loader.groups, releases, fixes: recorded, sessions },
+    history,
   }
 }
 
@@ -151,6 +153,32 @@ fn Loader.uncovered_warning(self) -> List<Text> {
   if group_ids.is_empty() { return [] }
   problem = "{group_ids.size.with_noun("group", "groups")} can't be matched across releases"
   ["{problem}, since the tables lack positions in {first_few(scripts.keys())}"]
+}
+
+// Lists the gaps in the input that could make a bad day look like a good one.
+fn gap_warnings(history: History) -> List<Text> {
+  var warnings = List<Text>()
+  if history.sessions.on(history.day) is none {
+    warnings.push("sessions.csv has no sessions for {history.day}, so there are no rates for it")
+  }
+
+  if not history.groups.has_reports_on(history.day) {
+    warnings.push("there are no reports for {history.day}")
+  }
+
+  unmatched = history.fixes.ids()
+    .filter(id => not history.groups.by_id.has(history.groups.merges.group_of(id)))
+  if not unmatched.is_empty() {
+    warnings.push("fixes.csv names groups that have no reports: {unmatched.join(", ")}")
+  }
+
+  member_ids = Set.of(history.groups.members.map((_, member) => member.id))
+  unseen = history.groups.merges.ids().filter(id => not member_ids.has(id))
+  if not unseen.is_empty() {
+    warnings.push("merges.csv names ids that have no reports: {unseen.join(", ")}")
+  }
+
+  warnings
 }
 
 const max_names_shown = 5

@@ -55,7 +55,7 @@ fn run(options: Options) -> u8 {
     :report(input, _) | :show(input, _) | :suggest(input) => folder.load(input.path(), options.day)
   }
 
-  for warning in loaded.warnings + loaded.history.warnings() { print_message("warning: {warning}") }
+  for warning in loaded.warnings { print_message("warning: {warning}") }
   output = answer(options, loaded.history)
   io.with_stdout(print => print(output)) catch e {
     return complain(exit_lost_output, "the output is incomplete: {e}")
