@@ -1,53 +1,13 @@
 // Tells whether a bug was gone for the week before a day.
 import time { Date }
-import ./groups { Group, Groups, people_hit }
+import ./calendar { days_in_week }
+import ./groups { Group, people_hit }
 import ./reports { Report }
 import ./sessions { Sessions }
 import ./trend { has_dropped }
 
-const days_in_week = 7
-
 // Below this, a bug that's back may just be a rare one.
 const min_users_to_return = 3
-
-// Whether each of the seven days before has sessions, and a report in some group. If not, a bug may
-// only seem to have been gone.
-pub fn has_whole_week(groups: Groups, sessions: Sessions, day: Date) -> Bool {
-  claim result == is_week_on_record(groups, sessions, day)
-
-  for days_ago in 1..=days_in_week {
-    earlier = day.plus_days(-days_ago) else return false
-    if sessions.on(earlier) is none or not groups.has_reports_on(earlier) { return false }
-  }
-
-  true
-}
-
-pub spec fn is_week_on_record(groups: Groups, sessions: Sessions, day: Date) -> Bool {
-  opaque
-  every days_ago in 1..8 {
-    day.plus_days(-days_ago) is some(earlier)
-      and sessions.on(earlier) is some(total)
-      and total > 0
-      and groups.were_sent_any(earlier)
-  }
-}
-
-pub spec fn lacks_recent_day(groups: Groups, sessions: Sessions, day: Date) -> Bool {
-  opaque
-  any missing: Date {
-    1 <= day.day_number() - missing.day_number() <= 7
-      and (sessions.on(missing) is none or not groups.were_sent_any(missing))
-  }
-}
-
-pub proof fn gap_spoils_week(groups: Groups, sessions: Sessions, day: Date) {
-  claim if lacks_recent_day(groups, sessions, day) { not is_week_on_record(groups, sessions, day) }
-
-  prove every missing: Date {
-    day.plus_days(missing.day_number() - day.day_number()) == missing
-  }
-}
 
 // Whether an older bug hit enough people that day, with no report on the seven days before.
 pub fn is_back(group: Group, day: Date) -> Bool {

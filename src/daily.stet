@@ -2,10 +2,10 @@
 part promises/daily
 
 import time { Date }
-import ./clear_week {
-  back_is_not_new_or_fading, gap_spoils_week, has_whole_week, is_back_after_gap, is_week_on_record,
-  lacks_recent_day,
+import ./calendar {
+  Calendar, gap_spoils_week, is_week_on_record, lacks_recent_day, week_is_counted,
 }
+import ./clear_week { back_is_not_new_or_fading, is_back_after_gap }
 import ./fixes { Fixes }
 import ./groups { Group, Groups, OtherMember, has_lost_users, is_earliest, people_hit, was_sent }
 import ./releases { Release, Releases }
@@ -13,10 +13,18 @@ import ./reports { Report }
 import ./sessions { Sessions }
 import ./signature { Signature }
 import ./status { Status }
-import ./trend { Trend, fades_with_users_too, has_dropped, has_picked_up }
+import ./trend { Trend, fades_with_users_too, fading_means_dropped, has_dropped, has_picked_up }
 
 // What's known at the end of `day`.
-pub data History { day: Date, groups: Groups, releases: Releases, fixes: Fixes, sessions: Sessions }
+pub type History {
+  pub readonly day: Date,
+  pub readonly calendar: Calendar,
+  pub readonly groups: Groups,
+  pub readonly fixes: Fixes,
+  releases: Releases,
+  sessions: ProofOnly<Sessions>,  // The code asks the calendar, and the claims go by these.
+}
+  claim @calendar.day == @day and @calendar.agrees_with(@sessions, @groups)
 
 // One group, on one day.
 pub data Entry {
@@ -34,6 +42,17 @@ pub data Entry {
 }
 
 pub data Daily { day: Date, users: Size, reports: Int, sessions: Size?, ranking: List<Entry> }
+
+pub fn History.new(
+  day: Date,
+  take groups: Groups,
+  take releases: Releases,
+  take fixes: Fixes,
+  sessions: Sessions,
+) -> History {
+  calendar = Calendar.of(day, sessions, groups)
+  History { day, calendar, groups, fixes, releases, sessions: proof_only(sessions) }
+}
 
 pub fn History.daily(self) -> Daily {
   // No group is above one that affected more people.
@@ -79,7 +98,7 @@ pub fn History.daily(self) -> Daily {
     day: @day,
     users: @groups.users_on(@day),
     reports: ranking.sum(entry => entry.reports),
-    sessions: @sessions.on(@day),
+    sessions: @calendar.sessions,
     ranking,
   }
 }
@@ -95,7 +114,7 @@ pub fn History.find(self, member_id: Str) -> Entry? {
 
   id = @group_of(member_id)
   group = try @groups.by_id.get(id)
-  entry = @entry(id, group, @groups.has_reports_on(@day), has_whole_week(@groups, @sessions, @day))
+  entry = @entry(id, group)
   prove @groups.were_sent_any(@day) or entry.status is :quiet
   entry
 }
@@ -106,15 +125,11 @@ fn History.entries(self) -> List<Entry> {
   claim every entry in result { entry.id == @group_of(entry.signature.id()) }
   claim result.map(entry => entry.id) == @groups.by_id.keys()
 
-  day_has_reports = @groups.has_reports_on(@day)
-  week_is_whole = has_whole_week(@groups, @sessions, @day)
-  @groups.by_id.map((id, group) => @entry(id, group, day_has_reports, week_is_whole))
+  @groups.by_id.map((id, group) => @entry(id, group))
 }
 
-fn History.entry(self, id: Str, group: Group, day_has_reports: Bool, week_is_whole: Bool) -> Entry {
+fn History.entry(self, id: Str, group: Group) -> Entry {
   proved require not group.added.is_empty()
-  proved require day_has_reports == @groups.were_sent_any(@day)
-  proved require week_is_whole == is_week_on_record(@groups, @sessions, @day)
 
   claim result.id == id and @group_of(result.signature.id()) == id
   claim @counts(result, group.added)
@@ -127,7 +142,9 @@ fn History.entry(self, id: Str, group: Group, day_has_reports: Bool, week_is_who
   fixes = @fixes.of(id)
   release_names = group.releases()
   releases = @releases.oldest_first(release_names)
-  trend = Trend.of(group, @day, @sessions, @groups)
+  trend = Trend.of(group, @calendar)
+  proof week_is_counted(@calendar, @sessions, @groups)
+  proof fading_means_dropped(group, @calendar, @sessions, @groups)
   proof back_is_not_new_or_fading(group, @day, @sessions)
 
   prove every report in group.added {
@@ -144,7 +161,7 @@ fn History.entry(self, id: Str, group: Group, day_has_reports: Bool, week_is_who
   Entry {
     id,
     signature: @groups.signature_of(id),
-    status: Status.of(group, @day, day_has_reports, week_is_whole, trend, releases, fixes),
+    status: Status.of(group, @calendar, trend, releases, fixes),
     users: group.users_on(@day),
     reports: group.reports_on(@day),
     trend,

@@ -5,15 +5,9 @@ import ./samples { january, report_on, three_releases }
 fn daily_after(reports: [Report]) -> Daily {
   var groups = Groups()
   for report in reports { groups.add(:no_stack(report.message else ""), report) }
-  history = History {
-    day: january(5),
-    groups,
-    releases: three_releases(),
-    fixes: Fixes.parse(fixes.empty_file, three_releases(), groups.merges),
-    sessions: Sessions.parse("date,sessions\n2027-01-04,100\n2027-01-05,100"),
-  }
-
-  history.daily()
+  no_fixes = Fixes.parse(fixes.empty_file, three_releases(), groups.merges)
+  sessions = Sessions.parse("date,sessions\n2027-01-04,100\n2027-01-05,100")
+  History(january(5), groups, three_releases(), no_fixes, sessions).daily()
 }
 
 test "people count for more than reports, which break ties" {

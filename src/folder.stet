@@ -40,7 +40,7 @@ pub fn load(folder: Path, chosen_day: Date?) -> Loaded {
 
   for name in io.list_names("{folder}/reports") { loader.read_reports(folder, name) }
   warnings = loader.warnings + loader.unlisted_warning() + loader.uncovered_warning()
-  history = History { day, groups: take loader.groups, releases, fixes: recorded, sessions }
+  history = History(day, take loader.groups, releases, recorded, sessions)
   Loaded {
     warnings: warnings + gap_warnings(history),
     has_skipped_input: loader.has_skipped_input,
@@ -158,7 +158,7 @@ fn Loader.uncovered_warning(self) -> List<Text> {
 // Lists the gaps in the input that could make a bad day look like a good one.
 fn gap_warnings(history: History) -> List<Text> {
   var warnings = List<Text>()
-  if history.sessions.on(history.day) is none {
+  if history.calendar.sessions is none {
     warnings.push("sessions.csv has no sessions for {history.day}, so there are no rates for it")
   }
 

@@ -1,5 +1,6 @@
 // Decides whether a group is new, returning or fading on a day.
-import time { Date }
+import time
+import ./calendar { Calendar }
 import ./clear_week { is_back, is_back_after_gap }
 import ./groups { Group, was_sent }
 import ./releases { Release }
@@ -10,9 +11,7 @@ pub type Status = returning | new | fading | ongoing | quiet
 // `releases` are those that the group was seen in, and `fixes` are those that were to fix it.
 pub fn Status.of(
   group: Group,
-  day: Date,
-  day_has_reports: Bool,  // in any group
-  week_is_whole: Bool,    // each of the seven days before has sessions and reports
+  calendar: Calendar,
   trend: Trend,
   releases: [Release],
   fixes: [Release],
@@ -20,7 +19,7 @@ pub fn Status.of(
   // Errors from releases older than a fix never mark the bug as having returned.
   claim every fix in fixes {
     if releases.all(
-      release => not was_sent(release.name, day, group.added)
+      release => not was_sent(release.name, calendar.day, group.added)
         or release.released_at < fix.released_at
     ) {
       result is not :returning
@@ -29,18 +28,19 @@ pub fn Status.of(
 
   // A bug with no recorded fix can only return after a clear week.
   claim if fixes.is_empty() and result is :returning {
-    week_is_whole and is_back_after_gap(day, group.added)
+    calendar.has_week_on_record() and is_back_after_gap(calendar.day, group.added)
   }
 
   // One error from a release that has every fix is enough.
   claim every release in releases {
     if not fixes.is_empty()
-        and was_sent(release.name, day, group.added)
+        and was_sent(release.name, calendar.day, group.added)
         and not fixes.any(fix => release.released_at < fix.released_at) {
       result is :returning
     }
   }
 
+  day = calendar.day
   if releases.any(
     release => should_be_fixed(release, fixes) and group.came_from(release.name, day)
   ) {
@@ -48,13 +48,13 @@ pub fn Status.of(
   }
 
   if time.date(group.first_seen) == day { return :new }
-  if day_has_reports and trend.is_fading() { return :fading }
+  if trend.is_fading() { return :fading }
   if group.reports_on(day) == 0 { return :quiet }
 
   // If there's a fix, the day's errors are all from older or unlisted releases, which can't mark a
   // return however long the bug was gone.
   has_returned = fixes.is_empty()
-    and week_is_whole
+    and calendar.has_week_on_record()
     and is_back(group, day)
     and releases.any(release => group.came_from(release.name, day))
   if has_returned { :returning } else { :ongoing }
@@ -67,13 +67,13 @@ fn should_be_fixed(release: Release, fixes: [Release]) -> Bool {
 // A clear week only turns an ongoing group into a returning one.
 pub proof fn only_ongoing_changes(
   group: Group,
-  day: Date,
-  day_has_reports: Bool,
+  calendar: Calendar,
   trend: Trend,
   releases: [Release],
   fixes: [Release],
 ) {
-  spec without_rule = Status.of(group, day, day_has_reports, false, trend, releases, fixes)
-  spec with_rule = Status.of(group, day, day_has_reports, true, trend, releases, fixes)
+  spec without_rule =
+    Status.of(group, Calendar { ..calendar, week_before: [] }, trend, releases, fixes)
+  spec with_rule = Status.of(group, calendar, trend, releases, fixes)
   claim with_rule == without_rule or (without_rule is :ongoing and with_rule is :returning)
 }

@@ -6,15 +6,8 @@ const no_trend = Trend { today: none, today_at_most: none, before: none, after_w
 // Gives the status on January 5. Each report is a day and a release's number.
 fn status_after(reports: [(Int, Int)], fixes: [Int], trend: Trend = no_trend) -> Status {
   group = group_from(reports.map(((day, number)) => report_on(day, "ann", "r{number}")))
-  Status.of(
-    group,
-    january(5),
-    day_has_reports: true,
-    week_is_whole: false,
-    trend,
-    [1, 2, 3].map(release),
-    fixes.map(release),
-  )
+  calendar = Calendar { day: january(5), sessions: none, today: none, week_before: [] }
+  Status.of(group, calendar, trend, [1, 2, 3].map(release), fixes.map(release))
 }
 
 test "a group is new only on its first day" {

@@ -2,10 +2,9 @@
 part promises/trend
 
 import time { Date }
+import ./calendar { Calendar, RecordedDay, days_on_record, same_without_lost_days }
 import ./groups { Group, Groups, counts_after_losing_users, has_lost_users, most_people_hit }
 import ./sessions { Sessions }
-
-const days_compared = 7
 
 // Below this, a day on which nobody was hit is likely to be chance.
 const min_expected_users = 3
@@ -16,7 +15,8 @@ const min_users_to_pick_up = 3
 // Over several days, `users` adds up each day's count, as `sessions` does.
 pub data Rate { users: Int, sessions: Int } where users >= 0 and sessions > 0
 
-// A rate is none if there's no session total for it.
+// A rate is none if there's no session total for it. Fading goes by `today_at_most`, which is also
+// none if no group has a report that day, since they may just not have arrived.
 pub data Trend {
   today: Rate?,
   today_at_most: Rate?,  // with one more person for each report that has no user
@@ -24,7 +24,8 @@ pub data Trend {
   after_worst: List<Rate>,  // each day in `before` that came after its worst one
 }
 
-// Whether the rate has at least halved and hasn't picked up, on a day with enough sessions to tell.
+// Whether the rate has at least halved and hasn't picked up, on a day that's on record and has
+// enough sessions to tell.
 pub fn Trend.is_fading(self) -> Bool {
   // Fewer sessions alone never make a bug fade. Even with one more person hit, to allow for
   // rounding, its rate would be lower than before.
@@ -46,43 +47,32 @@ pub fn Trend.is_fading(self) -> Bool {
   expected >= i128(min_expected_users) * before.sessions and actual * 2 <= expected
 }
 
-pub fn Trend.of(group: Group, day: Date, sessions: Sessions, groups: Groups) -> Trend {
-  claim if result.is_fading() { has_dropped(group, day, sessions) }
-  claim if has_picked_up(group, day, sessions, groups) { not result.is_fading() }
-
-  rates = rates_before(group, day, sessions, groups)
-  proof no_higher_together(rates, group.most_users_on(day) + 1, sessions.on(day) else 0)
+pub fn Trend.of(group: Group, calendar: Calendar) -> Trend {
+  day = calendar.day
+  rates = rates_before(group, calendar.week_before)
   Trend {
-    today: rate_on(group, day, sessions),
-    today_at_most: sessions.on(day)
-      .map(total => Rate { users: group.most_users_on(day), sessions: total }),
+    today: calendar.sessions.map(sessions => Rate { users: group.users_on(day), sessions }),
+    today_at_most: calendar.today.map(today => Rate {
+      users: group.most_users_on(day),
+      sessions: today.sessions,
+    }),
     before: combined(rates),
     after_worst: after_worst(rates),
   }
 }
 
-// Lists the days that make up the usual rate, latest first.
-fn rates_before(group: Group, day: Date, sessions: Sessions, groups: Groups) -> List<Rate> {
-  claim result == usual_rates(group, day, sessions, groups, 7)
-  claim every rate in result {
-    any ago in 1..8 { is_rate_on(rate, group, day, ago, sessions) }
-  }
+// Lists the days that make up the usual rate, latest first. A day before the bug existed would make
+// that rate look lower than it is.
+fn rates_before(group: Group, week: [RecordedDay]) -> List<Rate> {
+  claim result == usual_rates(group, week)
 
+  first_day = time.date(group.first_seen)
   var rates = List<Rate>()
-  for days_ago in 1..=days_compared {
-    invariant rates == usual_rates(group, day, sessions, groups, days_ago - 1)
-    invariant every rate in rates {
-      any ago in 1..8 { is_rate_on(rate, group, day, ago, sessions) }
-    }
+  for at, day in week {
+    invariant rates == usual_rates(group, week[..at])
 
-    earlier = day.plus_days(-days_ago) else continue
-
-    // A day before the bug existed, or whose reports were lost, would make its usual rate look
-    // lower than it is.
-    if earlier < time.date(group.first_seen) or not groups.has_reports_on(earlier) { continue }
-    if rate_on(group, earlier, sessions) is some(rate) {
-      prove is_rate_on(rate, group, day, days_ago, sessions)
-      rates.push(rate)
+    if day.date >= first_day {
+      rates.push(Rate { users: group.users_on(day.date), sessions: day.sessions })
     }
   }
 
@@ -93,10 +83,6 @@ fn rates_before(group: Group, day: Date, sessions: Sessions, groups: Groups) -> 
 fn after_worst(rates: [Rate]) -> [Rate] {
   worst = rates.find_where(rate => not rates.any(other => other.is_above(rate))) else return []
   rates[..worst]
-}
-
-fn rate_on(group: Group, day: Date, sessions: Sessions) -> Rate? {
-  Rate { users: group.users_on(day), sessions: try sessions.on(day) }
 }
 
 fn combined(rates: [Rate]) -> Rate? {

@@ -11,7 +11,7 @@ fn trend_after(days: [(Int, Int)]) -> Trend {
     totals.add("{january(at + 1)},{sessions}\n")
   }
 
-  Trend.of(group_from(reports), january(days.size), Sessions.parse(totals), groups)
+  Trend.of(group_from(reports), Calendar.of(january(days.size), Sessions.parse(totals), groups))
 }
 
 test "a bug fades when its rate halves" {

@@ -34,7 +34,7 @@ spec fn History.marks_fading(self, entry: Entry, group: Group) -> Bool {
   match entry.status {
     :fading =>
       has_dropped(group, @day, @sessions) and not has_picked_up(group, @day, @sessions, @groups)
-    :ongoing | :quiet => not (entry.trend.is_fading() and @groups.were_sent_any(@day))
+    :ongoing | :quiet => not entry.trend.is_fading()
     :returning | :new => true
   }
 }
@@ -85,10 +85,8 @@ pub fn losing_users_never_fades(history: History, id: Str, group: Group, strippe
 
   claim result
 
-  day_has_reports = history.groups.has_reports_on(history.day)
-  week_is_whole = has_whole_week(history.groups, history.sessions, history.day)
-  with_users = history.entry(id, group, day_has_reports, week_is_whole)
-  without = history.entry(id, stripped, day_has_reports, week_is_whole)
-  proof fades_with_users_too(group, stripped, history.day, history.sessions, history.groups)
+  with_users = history.entry(id, group)
+  without = history.entry(id, stripped)
+  proof fades_with_users_too(group, stripped, history.calendar, history.sessions, history.groups)
   with_users.status is :fading or without.status is not :fading
 }

@@ -16,7 +16,7 @@ pub spec fn has_dropped(group: Group, day: Date, sessions: Sessions) -> Bool {
 pub spec fn has_picked_up(group: Group, day: Date, sessions: Sessions, groups: Groups) -> Bool {
   now = sessions.on(day) else return false
   people = most_people_hit(day, group.added)
-  rates = usual_rates(group, day, sessions, groups, 7)
+  rates = usual_rates(group, days_on_record(day, sessions, groups, 7))
   people >= 3 and any worst in 0..rates.size {
     is_worst(worst, rates) and any later in 0..worst {
       people * rates[later].sessions > 2 * rates[later].users * now
@@ -35,68 +35,66 @@ spec fn is_worst(worst: Int, rates: [Rate]) -> Bool {
   }
 }
 
-// The rates of the `days` days before `day`, latest first, leaving out any day that's before the
-// group's first report, has no sessions, or has no report in any group.
-spec fn usual_rates(
-  group: Group,
-  day: Date,
-  sessions: Sessions,
-  groups: Groups,
-  days: Int,
-) -> [Rate] {
-  if not (1 <= days <= 7) { return [] }
-  later = usual_rates(group, day, sessions, groups, days - 1)
-  earliest = day.plus_days(-days) else return later
-  total = sessions.on(earliest) else return later
-  if earliest < time.date(group.first_seen) or not groups.were_sent_any(earliest) { return later }
-  later + [Rate { users: group.users_on(earliest), sessions: total }]
+// The group's rate on each of these days, leaving out any that's before its first report.
+spec fn usual_rates(group: Group, days: [RecordedDay]) -> [Rate] {
+  claim every rate in result {
+    any day in days {
+      rate.users == group.users_on(day.date) and rate.sessions == day.sessions
+    }
+  }
+
+  earliest = days.last() else return []
+  later = usual_rates(group, days[..days.size - 1])
+  if earliest.date < time.date(group.first_seen) { return later }
+  later + [Rate { users: group.users_on(earliest.date), sessions: earliest.sessions }]
 }
 
-spec fn is_rate_on(rate: Rate, group: Group, day: Date, days_ago: Int, sessions: Sessions) -> Bool {
-  1 <= days_ago <= 7
-    and day.plus_days(-days_ago) is some(earlier)
-    and rate.users == group.users_on(earlier)
-    and sessions.on(earlier) == rate.sessions
+// A trend only fades if the day has reports, and the bug has dropped and hasn't picked up.
+pub proof fn fading_means_dropped(
+  group: Group,
+  calendar: Calendar,
+  sessions: Sessions,
+  groups: Groups,
+) {
+  require calendar.agrees_with(sessions, groups)
+
+  spec day = calendar.day
+  claim if Trend.of(group, calendar).is_fading() { groups.were_sent_any(day) }
+  claim if Trend.of(group, calendar).is_fading() { has_dropped(group, day, sessions) }
+  claim if has_picked_up(group, day, sessions, groups) { not Trend.of(group, calendar).is_fading() }
+
+  no_higher_together(
+    usual_rates(group, calendar.week_before),
+    group.most_users_on(day) + 1,
+    sessions.on(day) else 0,
+  )
 }
 
 // A trend that fades once the day's reports have lost users would have faded with them.
 pub proof fn fades_with_users_too(
   group: Group,
   stripped: Group,
-  day: Date,
+  calendar: Calendar,
   sessions: Sessions,
   groups: Groups,
 ) {
-  require has_lost_users(day, group.added, stripped.added)
+  require calendar.agrees_with(sessions, groups)
+  require has_lost_users(calendar.day, group.added, stripped.added)
   require stripped.first_seen == group.first_seen
 
-  claim if Trend.of(stripped, day, sessions, groups).is_fading() {
-    Trend.of(group, day, sessions, groups).is_fading()
-  }
+  claim if Trend.of(stripped, calendar).is_fading() { Trend.of(group, calendar).is_fading() }
 
-  counts_after_losing_users(day, group.added, stripped.added)
-  same_usual_rates(group, stripped, day, sessions, groups, 7)
+  counts_after_losing_users(calendar.day, group.added, stripped.added)
+  same_usual_rates(group, stripped, calendar.week_before)
 }
 
-proof fn same_usual_rates(
-  group: Group,
-  twin: Group,
-  day: Date,
-  sessions: Sessions,
-  groups: Groups,
-  days: Int,
-) {
+proof fn same_usual_rates(group: Group, twin: Group, days: [RecordedDay]) {
   require twin.first_seen == group.first_seen
-  require every other: Date {
-    other == day or twin.users_on(other) == group.users_on(other)
-  }
+  require every day in days { twin.users_on(day.date) == group.users_on(day.date) }
 
-  claim usual_rates(twin, day, sessions, groups, days)
-    == usual_rates(group, day, sessions, groups, days)
+  claim usual_rates(twin, days) == usual_rates(group, days)
 
-  if days > 0 {
-    same_usual_rates(group, twin, day, sessions, groups, days - 1)
-  }
+  if days.size > 0 { same_usual_rates(group, twin, days[..days.size - 1]) }
 }
 
 // The sessions of earlier days with no reports make no difference to a trend.
@@ -111,29 +109,10 @@ pub proof fn lost_days_are_ignored(
     if other >= day or groups.were_sent_any(other) { edited.on(other) == sessions.on(other) }
   }
 
-  claim Trend.of(group, day, edited, groups) == Trend.of(group, day, sessions, groups)
+  claim Trend.of(group, Calendar.of(day, edited, groups))
+    == Trend.of(group, Calendar.of(day, sessions, groups))
 
-  same_without_lost_days(group, day, sessions, edited, groups, 7)
-}
-
-proof fn same_without_lost_days(
-  group: Group,
-  day: Date,
-  sessions: Sessions,
-  edited: Sessions,
-  groups: Groups,
-  days: Int,
-) {
-  require every other: Date {
-    if groups.were_sent_any(other) { edited.on(other) == sessions.on(other) }
-  }
-
-  claim usual_rates(group, day, edited, groups, days)
-    == usual_rates(group, day, sessions, groups, days)
-
-  if days > 0 {
-    same_without_lost_days(group, day, sessions, edited, groups, days - 1)
-  }
+  same_without_lost_days(day, sessions, edited, groups, 7)
 }
 
 // If no day's rate is above `users` per `sessions`, nor is the rate of all the days together.
