@@ -3,8 +3,6 @@ import time { Date }
 import ./calendar { days_in_week }
 import ./groups { Group, people_hit }
 import ./reports { Report }
-import ./sessions { Sessions }
-import ./trend { has_dropped }
 
 // Below this, a bug that's back may just be a rare one.
 const min_users_to_return = 3
@@ -33,11 +31,4 @@ pub spec fn is_back_after_gap(day: Date, reports: [Report]) -> Bool {
       day.plus_days(-days_ago) is some(earlier)
         and not reports.any(report => report.day() == earlier)
     }
-}
-
-// A bug that's back isn't new, and has no rate to drop from, so it can't be fading.
-pub proof fn back_is_not_new_or_fading(group: Group, day: Date, sessions: Sessions) {
-  claim if is_back_after_gap(day, group.added) {
-    time.date(group.first_seen) < day and not has_dropped(group, day, sessions)
-  }
 }

@@ -5,7 +5,7 @@ import time { Date }
 import ./calendar {
   Calendar, gap_spoils_week, is_week_on_record, lacks_recent_day, week_is_counted,
 }
-import ./clear_week { back_is_not_new_or_fading, is_back_after_gap }
+import ./clear_week { is_back_after_gap }
 import ./fixes { Fixes }
 import ./groups { Group, Groups, OtherMember, has_lost_users, is_earliest, people_hit, was_sent }
 import ./releases { Release, Releases }
@@ -145,7 +145,6 @@ fn History.entry(self, id: Str, group: Group) -> Entry {
   trend = Trend.of(group, @calendar)
   proof week_is_counted(@calendar, @sessions, @groups)
   proof fading_means_dropped(group, @calendar, @sessions, @groups)
-  proof back_is_not_new_or_fading(group, @day, @sessions)
 
   prove every report in group.added {
     if @releases.get(report.release) is some(release) {

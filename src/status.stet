@@ -1,14 +1,18 @@
 // Decides whether a group is new, returning or fading on a day.
-import time
+part promises/status
+
+import time { Date }
 import ./calendar { Calendar }
 import ./clear_week { is_back, is_back_after_gap }
-import ./groups { Group, was_sent }
+import ./groups { Group, Groups, was_sent }
 import ./releases { Release }
-import ./trend { Trend }
+import ./sessions { Sessions }
+import ./trend { Trend, fading_means_dropped, has_dropped }
 
 pub type Status = returning | new | fading | ongoing | quiet
 
-// `releases` are those that the group was seen in, and `fixes` are those that were to fix it.
+// Gives the first status that fits, in the order of README.md's table. `releases` are the listed
+// ones that the group was seen in, and `fixes` are those that were to fix it.
 pub fn Status.of(
   group: Group,
   calendar: Calendar,
@@ -40,40 +44,26 @@ pub fn Status.of(
     }
   }
 
-  day = calendar.day
-  if releases.any(
-    release => should_be_fixed(release, fixes) and group.came_from(release.name, day)
-  ) {
-    return :returning
-  }
-
-  if time.date(group.first_seen) == day { return :new }
+  if has_returned(group, calendar, releases, fixes) { return :returning }
+  if time.date(group.first_seen) == calendar.day { return :new }
   if trend.is_fading() { return :fading }
-  if group.reports_on(day) == 0 { return :quiet }
-
-  // If there's a fix, the day's errors are all from older or unlisted releases, which can't mark a
-  // return however long the bug was gone.
-  has_returned = fixes.is_empty()
-    and calendar.has_week_on_record()
-    and is_back(group, day)
-    and releases.any(release => group.came_from(release.name, day))
-  if has_returned { :returning } else { :ongoing }
+  if group.reports_on(calendar.day) > 0 { return :ongoing }
+  :quiet
 }
 
-fn should_be_fixed(release: Release, fixes: [Release]) -> Bool {
-  not fixes.is_empty() and fixes.all(fix => fix.released_at <= release.released_at)
+// A group with a fix goes by that alone, since older releases can't mark a return however long the
+// bug was gone. Unlisted ones never can.
+fn has_returned(group: Group, calendar: Calendar, releases: [Release], fixes: [Release]) -> Bool {
+  day = calendar.day
+  if fixes.is_empty() {
+    calendar.has_week_on_record()
+      and is_back(group, day)
+      and releases.any(release => group.came_from(release.name, day))
+  } else {
+    releases.any(release => has_every_fix(release, fixes) and group.came_from(release.name, day))
+  }
 }
 
-// A clear week only turns an ongoing group into a returning one.
-pub proof fn only_ongoing_changes(
-  group: Group,
-  calendar: Calendar,
-  trend: Trend,
-  releases: [Release],
-  fixes: [Release],
-) {
-  spec without_rule =
-    Status.of(group, Calendar { ..calendar, week_before: [] }, trend, releases, fixes)
-  spec with_rule = Status.of(group, calendar, trend, releases, fixes)
-  claim with_rule == without_rule or (without_rule is :ongoing and with_rule is :returning)
+fn has_every_fix(release: Release, fixes: [Release]) -> Bool {
+  fixes.all(fix => fix.released_at <= release.released_at)
 }
