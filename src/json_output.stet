@@ -55,7 +55,7 @@ fn group_json(entry: Entry) -> GroupJson {
     users: entry.users,
     reports: entry.reports,
     users_per_1000_sessions: entry.trend.today.map(rate => rate.per_thousand()),
-    usual_users_per_1000_sessions: entry.trend.before.map(rate => rate.per_thousand()),
+    usual_users_per_1000_sessions: entry.trend.usual.map(rate => rate.per_thousand()),
     first_seen: entry.first_seen,
     first_release: entry.first_release,
     fixed_in: entry.fixed_in,

@@ -1,7 +1,7 @@
 import ./samples { group_from, january, release, report_on }
 import ./trend { Rate }
 
-const no_trend = Trend { today: none, today_at_most: none, before: none, after_worst: [] }
+const no_trend = Trend { today: none, today_at_most: none, usual: none, after_worst: [] }
 
 // Gives the status on January 5. Each report is a day and a release's number.
 fn status_after(reports: [(Int, Int)], fixes: [Int], trend: Trend = no_trend) -> Status {
@@ -34,7 +34,7 @@ test "a falling rate doesn't hide a return" {
   falling = Trend {
     today: Rate { users: 1, sessions: 10 },
     today_at_most: Rate { users: 1, sessions: 10 },
-    before: Rate { users: 9, sessions: 10 },
+    usual: Rate { users: 9, sessions: 10 },
     after_worst: [],
   }
 

@@ -26,7 +26,7 @@ pub fn daily_report(daily: Daily, top: Size?) -> Text {
 }
 
 pub fn group_details(entry: Entry, day: Date) -> Text {
-  rates = "{rate_text(entry.trend.today)} (usual: {rate_text(entry.trend.before)})"
+  rates = "{rate_text(entry.trend.today)} (usual: {rate_text(entry.trend.usual)})"
   var rows: List<List<Text>> = [
     ["Group", entry.id],
     ["Where", entry.signature.summary()],
@@ -71,7 +71,7 @@ fn row(entry: Entry) -> List<Text> {
     entry.users.with_commas(),
     entry.reports.with_commas(),
     rate_text(entry.trend.today),
-    rate_text(entry.trend.before),
+    rate_text(entry.trend.usual),
     shortened(entry.first_release),
     entry.fixed_in else "-",
     shortened(entry.signature.summary()),

@@ -20,8 +20,8 @@ pub data Rate { users: Int, sessions: Int } where users >= 0 and sessions > 0
 pub data Trend {
   today: Rate?,
   today_at_most: Rate?,  // with one more person for each report that has no user
-  before: Rate?,
-  after_worst: List<Rate>,  // each day in `before` that came after its worst one
+  usual: Rate?,
+  after_worst: List<Rate>,  // each day in `usual` that came after its worst one
 }
 
 // Whether the rate has at least halved and hasn't picked up, on a day that's on record and has
@@ -31,39 +31,39 @@ pub fn Trend.is_fading(self) -> Bool {
   // rounding, its rate would be lower than before.
   claim if result {
     @today_at_most is some(now)
-      and @before is some(usual)
+      and @usual is some(usual)
       and (now.users + 1) * usual.sessions < usual.users * now.sessions
   }
 
   today = @today_at_most else return false
-  before = @before else return false
+  usual = @usual else return false
   if today.users >= min_users_to_pick_up and @after_worst.any(rate => today.is_over_twice(rate)) {
     return false
   }
 
-  // Both counts are multiplied by `before.sessions`, so that nothing is rounded.
-  expected = i128(before.users) * today.sessions
-  actual = i128(today.users) * before.sessions
-  expected >= i128(min_expected_users) * before.sessions and actual * 2 <= expected
+  // Both counts are multiplied by `usual.sessions`, so that nothing is rounded.
+  expected = i128(usual.users) * today.sessions
+  actual = i128(today.users) * usual.sessions
+  expected >= i128(min_expected_users) * usual.sessions and actual * 2 <= expected
 }
 
 pub fn Trend.of(group: Group, calendar: Calendar) -> Trend {
   day = calendar.day
-  rates = rates_before(group, calendar.week_before)
+  rates = daily_rates(group, calendar.week_before)
   Trend {
     today: calendar.sessions.map(sessions => Rate { users: group.users_on(day), sessions }),
     today_at_most: calendar.today.map(today => Rate {
       users: group.most_users_on(day),
       sessions: today.sessions,
     }),
-    before: combined(rates),
+    usual: combined(rates),
     after_worst: after_worst(rates),
   }
 }
 
 // Lists the days that make up the usual rate, latest first. A day before the bug existed would make
 // that rate look lower than it is.
-fn rates_before(group: Group, week: [RecordedDay]) -> List<Rate> {
+fn daily_rates(group: Group, week: [RecordedDay]) -> List<Rate> {
   claim result == usual_rates(group, week)
 
   first_day = time.date(group.first_seen)

@@ -32,9 +32,9 @@ test "nothing fades without session totals" {
 }
 
 test "the usual rate covers seven days, since the first report, that have a total" {
-  expect trend_after(List.filled(10, (1, 10))).before == Rate { users: 7, sessions: 70 }
+  expect trend_after(List.filled(10, (1, 10))).usual == Rate { users: 7, sessions: 70 }
   days = [(0, 10), (4, 10), (9, 0), (0, 10), (1, 10)]
-  expect trend_after(days).before == Rate { users: 4, sessions: 20 }
+  expect trend_after(days).usual == Rate { users: 4, sessions: 20 }
 }
 
 test "the worst day is the one with the highest rate, and not the most people" {
