@@ -12,7 +12,7 @@ import ./releases { Release, Releases }
 import ./reports { Report }
 import ./sessions { Sessions }
 import ./signature { Signature }
-import ./status { Status }
+import ./status { Status, back_is_not_new_or_fading }
 import ./trend { Trend, fades_with_users_too, fading_means_dropped, has_dropped, has_picked_up }
 
 // What's known at the end of `day`.

@@ -23,7 +23,7 @@ pub proof fn only_ongoing_changes(
 }
 
 // A bug that's back isn't new, and has no rate to drop from, so it can't be fading.
-proof fn back_is_not_new_or_fading(group: Group, day: Date, sessions: Sessions) {
+pub proof fn back_is_not_new_or_fading(group: Group, day: Date, sessions: Sessions) {
   claim if is_back_after_gap(day, group.added) {
     time.date(group.first_seen) < day and not has_dropped(group, day, sessions)
   }
