@@ -55,40 +55,17 @@ pub fn History.new(
 }
 
 pub fn History.daily(self) -> Daily {
-  // No group is above one that affected more people.
-  claim every j in 0..result.ranking.size {
-    every i in 0..j { result.ranking[i].users >= result.ranking[j].users }
-  }
-
-  // The ranking accounts for all of the day's reports.
+  claim is_ranked_by_people(result.ranking)
+  claim @lists_each_group_once(result.ranking)
   claim result.ranking.sum(entry => entry.reports) == @reports_that_day()
 
   // Each line is about its own group, and has the id that people record its fixes by.
   claim every entry in result.ranking { @describes(entry) }
   claim every entry in result.ranking { entry.id == @group_of(entry.signature.id()) }
 
-  // Errors from releases older than a fix never mark the bug as having returned.
-  claim every entry in result.ranking {
-    every fix in @fixes.of(entry.id) {
-      if @only_came_from_before(fix, entry.id) { entry.status is not :returning }
-    }
-  }
-
-  // A day whose reports or sessions are missing never counts as a day without the bug.
-  claim every entry in result.ranking {
-    if entry.fixed_in is none and lacks_recent_day(@groups, @sessions, @day) {
-      entry.status is not :returning
-    }
-  }
-
-  // No group is listed twice, and none with a report that day is left out.
-  claim every j in 0..result.ranking.size {
-    every i in 0..j { result.ranking[i].id != result.ranking[j].id }
-  }
-
-  claim every id, group in @groups.by_id {
-    if group.reports_on(@day) > 0 { result.ranking.any(entry => entry.id == id) }
-  }
+  // These are two false alarms that must never be raised.
+  claim every entry in result.ranking { @ignores_releases_before_fix(entry) }
+  claim every entry in result.ranking { @ignores_missing_days(entry) }
 
   proof gap_spoils_week(@groups, @sessions, @day)
   var ranking = @entries()

@@ -1,6 +1,37 @@
 // What's promised of a day's ranking and its entries. The program runs none of this.
 part of daily
 
+// No group is above one that affected more people.
+spec fn is_ranked_by_people(ranking: [Entry]) -> Bool {
+  every j in 0..ranking.size {
+    every i in 0..j { ranking[i].users >= ranking[j].users }
+  }
+}
+
+// No group is listed twice, and none with a report that day is left out.
+spec fn History.lists_each_group_once(self, ranking: [Entry]) -> Bool {
+  has_no_repeats = every j in 0..ranking.size {
+    every i in 0..j { ranking[i].id != ranking[j].id }
+  }
+
+  has_no_repeats and every id, group in @groups.by_id {
+    if group.reports_on(@day) > 0 { ranking.any(entry => entry.id == id) }
+  }
+}
+
+// Errors from releases older than a fix never mark the bug as having returned.
+spec fn History.ignores_releases_before_fix(self, entry: Entry) -> Bool {
+  every fix in @fixes.of(entry.id) {
+    if @only_came_from_before(fix, entry.id) { entry.status is not :returning }
+  }
+}
+
+// A day whose reports or sessions are missing never counts as a day without the bug.
+spec fn History.ignores_missing_days(self, entry: Entry) -> Bool {
+  not (entry.fixed_in is none and lacks_recent_day(@groups, @sessions, @day))
+    or entry.status is not :returning
+}
+
 spec fn History.reports_that_day(self) -> Int {
   @groups.by_id.entry_list().sum(each => each.value.reports_on(@day))
 }
