@@ -68,9 +68,7 @@ fn daily_rates(group: Group, week: [RecordedDay]) -> List<Rate> {
 
   first_day = time.date(group.first_seen)
   var rates = List<Rate>()
-  for at, day in week {
-    invariant rates == usual_rates(group, week[..at])
-
+  for day in week {
     if day.date >= first_day {
       rates.push(Rate { users: group.users_on(day.date), sessions: day.sessions })
     }

@@ -119,7 +119,6 @@ pub fn losing_users_never_fades(history: History, id: Str, group: Group, strippe
   with_users = history.entry(id, group)
   without = history.entry(id, stripped)
   proof fades_with_users_too(group, stripped, history.calendar, history.sessions, history.groups)
-  proof fading_means_dropped(group, history.calendar, history.sessions, history.groups)
   proof back_is_not_new_or_fading(group, history.day, history.sessions)
   with_users.status is :fading or without.status is not :fading
 }
