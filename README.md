@@ -1,8 +1,11 @@
 # error-groups
 
-Groups a web console's error reports by their underlying stack trace, and ranks a day's groups by the
-people that they affected. It translates compressed positions into function names, removes framework
-frames and collapses recursion, so that one bug is one group across browsers and releases.
+A web console sends back a flood of error reports, and many of them are one bug in different disguises.
+This command groups the reports by their underlying stack trace, and ranks a day's groups by the people
+that they affected. It also marks the bugs that are new, returning or fading, so you can see what to fix
+first.
+
+Build it, and run it on the folder example/:
 
     stet build -o tmp/error-groups
     tmp/error-groups report example
@@ -19,8 +22,10 @@ a2e06c2857c1c352  returning      2        2    1.00   0.50  4.8       4.9       
 73ce9912bdd9dfd9  new            1        1    0.50      -  4.10      -         formatSize (src/disks/format.ts)
 ```
 
-PER 1K is users per 1,000 sessions, and USUAL is the same over the seven days before. FIRST IN is the
-oldest release that the group has come from. A group has the first status that fits:
+Each line is one group. USERS counts each person once. A report with a missing or empty user counts in
+REPORTS, but not in USERS. PER 1K is users per 1,000 sessions, and USUAL is the same over the seven days
+before. FIRST IN is the oldest release that the group has come from, and FIXED IN is its newest fix. A
+group has the first status that fits:
 
 | Status | Meaning |
 |-|-|
@@ -30,57 +35,86 @@ oldest release that the group has come from. A group has the first status that f
 | ongoing | It has reports that day. |
 | quiet | It has none, and isn't in the ranking. |
 
-A group is **back after a clear week** if all of these hold:
-- Its first report is before that day, and it has none, with or without a user, on the seven days before.
-- Each of those seven days has sessions above 0, and a report in some group. Otherwise there's no telling
-  that the bug was gone. The day itself needs no sessions.
-- It hit at least 3 people that day, as USERS counts them.
-- At least one of its reports that day is from a release in releases.csv.
+"A clear week" and "picked up" are defined under [How a status is decided](#how-a-status-is-decided). To
+know how far to trust the answers, see [What's proved, and what's tested](#whats-proved-and-whats-tested).
 
-Each day is judged by itself, so on the next one, the week before is no longer clear. A group with a
-recorded fix goes by that alone, since errors from releases older than a fix never mark it as returning.
-So if it's back only from older or unlisted releases, it stays ongoing.
+## What goes in the folder
 
-These can mark a false return:
-- One report is enough for a day to count, so if some of the week's were lost or skipped, a bug that was
-  only in those looks as if it was gone.
-- So does one whose script was missing from that week's tables. The warning only covers the chosen day.
-- One report that a wrong clock dates long ago can make a new bug look as if it's back.
-- After a fix, one report is enough, even with no user, and anyone can send one.
+The command reads one folder, and saves nothing between runs. So keep earlier days' reports there, since
+they're how it knows what's new. Each CSV file begins with its column names. Times are RFC 3339, and days
+are in UTC.
 
-A group has **picked up** if it hit at least 3 people that day, at more than twice the rate of any one
-day after its worst. Only the days in its usual rate count. The worst is the one with the highest rate,
-or the latest of those that tie. So with the same sessions each day, 20, 2 and then 4 people is fading,
-but 20, 2, 5 and 20, 1, 4, 4 aren't. A slow rise after a spike, as in 1,000, 50, 70, 90, 100, is still
-fading.
+| File | What it holds |
+|-|-|
+| `reports/*.jsonl` | Each line is one report. It's a JSON object with the strings `time` and `release`, and optionally `user`, `message` and `stack` (the browser's `error.stack`). Use the time that your server received it, since browsers' clocks can be wrong. |
+| `releases.csv` | Each row is a release, as `release,released_at`. |
+| `sessions.csv` | Each row is a day's total, as `date,sessions`. |
+| `symbols/RELEASE.csv` | This is a release's table for translating compressed positions. Each row is a function, as `script,start_line,start_column,end_line,end_column,function,source`. |
+| `fixes.csv` (optional) | Each row is a group's id and a release that fixed it, as `group,release`. |
+| `merges.csv` (optional) | Each row is a group's id and the id of the group that it joins, as `group,into`. |
+| `framework.txt` (optional) | Each line is a pattern for files that are a framework's and not the console's. These take the place of the default, `*node_modules/*`. |
 
-In deciding whether a group is fading or has picked up, each of its reports that day with **a missing or
-empty user** counts as one more person. It doesn't on earlier days, in the users and rates that are
-printed, or in the ranking's order. So one signed-out person who sends many reports can keep a bug from
-fading.
+## Daily use
 
-On **a day with no reports at all,** every group is quiet, and there's a warning. Once any group has a
-report that day, one with none can fade, even if the rest of the day's reports are still to arrive.
+Each day, add the new reports and a row of sessions.csv, and run `report`. For each new release, add its
+row and its table. The report is for the last day in sessions.csv, unless you pass `--day`. `--top` lists
+only the first groups, and `--json` prints JSON.
 
-**An earlier day with no report in any group** is taken to be lost. It's left out of USUAL, fading and
-picking up, as are days with no sessions and days before the group's first report. So a day that really
-had no errors is left out too. One report in any group makes a day count, even if the rest were lost.
-
-To see one group's trace, another day, or JSON:
-
-    tmp/error-groups show example 5ca82d8e5fd3669b
     tmp/error-groups report example --day 2027-01-04 --top 2 --json
 
-It exits with 1 if it had to skip some reports (the rest are counted), with 2 for a mistake in the
-command or in another file, and with 3 if output was lost.
+Warnings go to standard error. The command exits with 1 if it had to skip some reports (the rest are
+counted), with 2 for a mistake in the command or in another file, and with 3 if output was lost.
 
-## Merging the groups of one bug
+### Looking at one group
 
-The last group above isn't really new. It's the second one's bug, with a stack that Chrome cut short.
-`suggest` prints rows for merges.csv that would join such groups, and changes no file. It also takes
-`--day` and `--json`.
+`show` prints a group's message and its whole trace, innermost call first. It also takes `--day` and
+`--json`.
 
-    tmp/error-groups suggest example
+    tmp/error-groups show example 5ca82d8e5fd3669b
+
+```
+Group       5ca82d8e5fd3669b
+Where       readPolicy (src/iam/policy.ts)
+Message     TypeError: e is null
+Status      new on 2027-01-06
+That day    4 users, 5 reports
+Per 1k      2.00 (usual: -)
+First seen  2027-01-06T10:12:00.000Z
+First in    4.10
+Fixed in    -
+Trace       readPolicy (src/iam/policy.ts)
+            walkFolders (src/iam/tree.ts)
+```
+
+### Recording a fix
+
+You record fixes by hand. Say that release 4.11 fixes the group above. List that release, and add the
+group's id to fixes.csv. This does so in a copy of the example:
+
+    cp -R example tmp/console
+    echo 4.11,2027-01-07T09:00:00Z >> tmp/console/releases.csv
+    echo 5ca82d8e5fd3669b,4.11 >> tmp/console/fixes.csv
+    tmp/error-groups report tmp/console --top 1
+
+```
+Console errors on 2027-01-06 (UTC)
+12 reports in 5 groups, 8 users affected, 2,000 sessions
+
+GROUP             STATUS  USERS  REPORTS  PER 1K  USUAL  FIRST IN  FIXED IN  WHERE
+5ca82d8e5fd3669b  new         4        5    2.00      -  4.10      4.11      readPolicy (src/iam/policy.ts)
+and 4 more groups
+```
+
+From now on, one error from 4.11 or a later release marks the group as returning. Errors from tabs that
+are still on an older release never do. If it returns and you fix it again, add another row.
+
+### Merging the groups of one bug
+
+The last group in the first report isn't really new. It's the second one's bug, with a stack that Chrome
+cut short. `suggest` prints rows for merges.csv that would join such groups, and changes no file. It also
+takes `--day` and `--json`.
+
+    tmp/error-groups suggest tmp/console
 
 ```
 group,into
@@ -91,10 +125,11 @@ group,into
 header. Copy in the rows that you want.
 
 **Check each suggestion,** with `show`, since different bugs can begin alike. **Renames aren't
-suggested,** so if a function or its file is renamed, write that row yourself. Once those two lines are
-in example/merges.csv, the groups are ranked as one, and `show` takes either id:
+suggested,** so if a function or its file is renamed, write that row yourself. Once the row is in
+merges.csv, the groups are ranked as one, and `show` takes either id:
 
-    tmp/error-groups show example 73ce9912bdd9dfd9
+    printf 'group,into\n73ce9912bdd9dfd9,a2e06c2857c1c352\n' > tmp/console/merges.csv
+    tmp/error-groups show tmp/console 73ce9912bdd9dfd9
 
 ```
 Group       a2e06c2857c1c352
@@ -111,8 +146,60 @@ Trace       formatSize (src/disks/format.ts)
             DiskRow (src/disks/row.tsx)
 ```
 
+That's all that daily use needs. The rest of this page gives the exact rules and their limits.
+
+## How a status is decided
+
+A day is **on record** if it has sessions above 0, and a report in some group. On any other day, there's
+no telling whether a bug was gone. One report is enough, even if the rest were lost or skipped, or are
+still to arrive. A day that really had no errors can't be told from one whose reports were lost.
+
+### Returning
+
+A release's age is its time in releases.csv, so releases form one line. A hotfix of an old branch that
+ships after a fix is taken to contain that fix, so its errors mark a return.
+
+A group with a recorded fix goes by that alone. So if it's back only from older or unlisted releases, it
+isn't returning, however long it was gone. A group with no fix is **back after a clear week** if all of
+these hold:
+- Its first report is before that day, and it has none, with or without a user, on the seven days before.
+- Each of those seven days is on record. The day itself needs no sessions.
+- It hit at least 3 people that day, as USERS counts them.
+- At least one of its reports that day is from a release in releases.csv.
+
+Each day is judged by itself, so on the next one, the week before is no longer clear.
+
+These can mark a false return:
+- A bug that was only in the week's lost or skipped reports looks as if it was gone.
+- So does one whose script was missing from that week's tables. The warning about such scripts only covers
+  the chosen day.
+- One report that a wrong clock dates long ago can make a new bug look as if it's back.
+- After a fix, one report is enough, even with no user, and anyone can send one.
+
+### Fading
+
+USUAL, fading and picking up leave out the earlier days that aren't on record, and those before the
+group's first report.
+
+A group has **picked up** if it hit at least 3 people that day, at more than twice the rate of any one
+day after its worst. Only the days in its usual rate count. The worst is the one with the highest rate,
+or the latest of those that tie. So with the same sessions each day, 20, 2 and then 4 people is fading,
+but 20, 2, 5 and 20, 1, 4, 4 aren't. A slow rise after a spike, as in 1,000, 50, 70, 90, 100, is still
+fading.
+
+In deciding whether a group is fading or has picked up, each of its reports that day with **a missing or
+empty user** counts as one more person. It doesn't on earlier days, in the users and rates that are
+printed, or in the ranking's order. So one signed-out person who sends many reports can keep a bug from
+fading.
+
+On **a day with no reports at all,** every group is quiet, and there's a warning. Once the day is on
+record, a group with no reports can fade.
+
+## The rules of merging
+
 - Rows chain, in any order: A into B and B into C make one group, with id C. It's treated as if all its
-  members' reports had one trace, and a fix under any member's id is the group's.
+  members' reports had one trace, and a fix under any member's id is the group's. Groups that
+  merges.csv doesn't name aren't affected.
 - Its trace and WHERE are C's. If C has no reports up to the chosen day, they're those of the member
   with the smallest id that has some.
 - "Merged" lists the members other than C that have reports. In JSON, their ids are the group's last
@@ -127,44 +214,37 @@ it, and its **owner** is the group of its earliest report, or on a tie, the one 
 group is suggested for another if that one owns every full outline that equals or begins with any of its
 members' outlines. So a cut stack that fits two bugs gets no suggestion.
 
-## The input folder
-
-Nothing is saved between runs, so keep earlier days' reports: they're how it knows what's new. Each
-CSV file begins with its column names. Times are RFC 3339, and days are in UTC.
-
-| File | What it holds |
-|-|-|
-| `reports/*.jsonl` | A JSON object on each line, with the strings `time` and `release`, and optionally `user`, `message` and `stack` (the browser's `error.stack`). Use the time that your server received it, since browsers' clocks can be wrong. |
-| `releases.csv` | `release,released_at` |
-| `sessions.csv` | `date,sessions`. The report is for the last of these days, unless you pass `--day`. |
-| `symbols/RELEASE.csv` | `script,start_line,start_column,end_line,end_column,function,source` |
-| `fixes.csv` (optional) | `group,release`: a group's id, and a release that fixed it. If it returns and you fix it again, add a row. |
-| `merges.csv` (optional) | `group,into`: a group's id, and the id of the group that it joins. |
-| `framework.txt` (optional) | A pattern on each line, in place of the default `*node_modules/*`. It's matched with the whole of a frame's source, or if it's untranslated, of its URL without a query or fragment. Changing these can change groups' ids. |
+## The details of the input
 
 A report whose `release` is over 255 bytes is skipped like any faulty line, with a warning that leaves
-out the name, and exit code 1. Its other fields have no limit.
+out the name, and exit code 1. That's so even if releases.csv lists the name, which it may. A report's
+other fields have no limit.
 
 A file of reports that's there twice doubles REPORTS, though not USERS. One that's rotated during a run
 can be left out. Neither gets a warning.
-
-A release's age is its time in releases.csv, so releases form one line. A hotfix of an old branch that
-ships after a fix is taken to contain that fix, so its errors mark a return. Fixes are recorded by hand
-in fixes.csv.
 
 In a table of symbols, `script` is the script's URL, or what follows any of its slashes. A query or
 fragment is ignored. Positions count from 1, and include both ends. Functions may nest, and the
 innermost wins. A function is known by its name and source, so give anonymous ones different names,
 such as `DiskRow/onClick`.
 
-In a pattern, `*` matches any text, `?` matches one character, and a backslash makes the next character
-literal. So sources with Windows' backslashes aren't matched by the default, and need `*node_modules\\*`.
+A pattern in framework.txt is matched with the whole of a frame's source, or if it's untranslated, of its
+URL without a query or fragment. `*` matches any text, `?` matches one character, and a backslash makes
+the next character literal. So sources with Windows' backslashes aren't matched by the default, and need
+`*node_modules\\*`. A line that begins with `#` is a comment. Changing the patterns can change groups' ids.
 
 Two million reports (1.3 GB) in 1,000 groups took 11 seconds and 72 MB. Memory grows with the tables,
 the groups, and the people in each group on each day. Each pattern is tried on each frame, so with 100
 patterns, two million reports took 114 seconds, against 6 with one.
 
-## When the message matters
+## How reports are grouped
+
+Each position in a stack is translated into a function, with the table of the release that sent it. The
+frames of the framework, built-in functions and `eval` are dropped, and recursion is collapsed. What's
+left is the report's **trace**. Reports with the same trace are one group, whatever the browser, release,
+framework frames or depth of recursion.
+
+### When the message matters
 
 **A report with no frames** is grouped by its message, in which each word with a digit becomes `#`. If a
 word has `":` or a character outside ASCII, it's first cut into pieces at its double quotes and at those
@@ -198,19 +278,17 @@ no frames and quoted overflows. Reports that those rules regroup have the ids of
 by, so **record their fixes and merges again,** under the new ids. There's only a warning if an old id has
 no reports left. Every other id is the same.
 
-## When one bug is still several groups
+### When one bug is still several groups
 
-Reports are one group if the same functions are left on their stacks, whatever the browser, release,
-framework frames or depth of recursion. That rule stops in these cases. Each extra group has its own
-id, people and fixes, so the bug may rank too low, or come back as "new" and not as "returning",
-until you merge them.
+In these cases, each extra group has its own id, people and fixes. So until you merge them, the bug may
+rank too low, or come back as "new" and not as "returning".
 
-- **A script that no table covers,** such as another site's. Its frames are kept, since they may be all
-  that tells two bugs apart. They only match the same position in the same release, so a bug with one on
-  its stack is a new group in each release, and its return in a later one isn't marked. If its URL
-  varies, as a `blob:` or a page's own does, it's a group for each URL. A warning names such scripts. Add
-  them to the tables, or their URLs to framework.txt. That file replaces the default pattern, so put
-  `*node_modules/*` in it too.
+- **A script or a position that no table covers,** such as another site's script. Its frames are kept
+  untranslated, since they may be all that tells two bugs apart. They only match the same position in the
+  same release, so a bug with one on its stack is a new group in each release, and its return in a later
+  one isn't marked. If its URL varies, as a `blob:` or a page's own does, it's a group for each URL. A
+  warning names such scripts. Add them to the tables, or put their URLs in framework.txt along with
+  `*node_modules/*`.
 - **A stack that the browser cut short.** Chrome keeps 10 frames, counting the framework's and each
   level of a recursion. If that loses one of the console's own callers, the report doesn't match the
   whole stack, or one that was cut elsewhere. Have the console raise `Error.stackTraceLimit`.
@@ -218,7 +296,7 @@ until you merge them.
   the calls in which the stack ran out can pass for part of it if they fill over a quarter of them. A
   cycle that's all the framework's is only seen if none of the console's frames is on the stack.
 - **A stack overflow with framework frames in its cycle.** They can leave too few of the console's in
-  Chrome's ten, so that it doesn't match Firefox's. `suggest` leaves overflows out.
+  Chrome's ten, so that it doesn't match Firefox's. You have to write that merge yourself.
 - **A stack overflow from Firefox or Safari with no `message`.** It's taken for an ordinary error.
 - **Firefox's `self-hosted` frames.** They're kept, unlike other built-in functions', and warned of like
   a script that no table covers. Add `self-hosted` to framework.txt.
@@ -235,15 +313,18 @@ until you merge them.
 - **A message that's just the first lines of its own stack,** in Chrome. The frames in those lines are
   taken for a part of the message, and left out of the trace. So the report may even join the group of a
   bug in its caller. Send the error's own message.
+- **A stack whose first ": " is in a line below its frames,** such as `Caused by: offline`. If the report's
+  message is `offline` or `Save failed: offline`, the frames above that line are lost.
 - **A Safari frame with no name, whose URL has `@https://` in it,** or an @ before another scheme. What's
   before the @ is taken for a name, and only the rest for the URL. So a table or a pattern that gives the
   whole URL misses it, and untranslated, it doesn't match the same frame from another browser.
 
-## When different bugs are one group
+### When different bugs are one group
 
 Their people are added together, and one of them can mark the other as returning.
 
-- **They throw in the same function, with the same callers.** The message and the position don't count.
+- **They throw in the same function, with the same callers.** The message, the error's type and the
+  position inside the function don't count.
 - **They have no frames, and their messages differ only in words or pieces with a digit,** as `status 403`
   and `status 500` do, or `{"code":403}` and `{"code":429}`. An ASCII word with no `":`, such as
   `code=403&error=Denied`, is never cut. Reports with no frames and no message are all one group.
@@ -262,11 +343,18 @@ Their people are added together, and one of them can mark the other as returning
 
 ## What's proved, and what's tested
 
-Proved of each entry in the ranking, and of the one that `show` finds, from the reports in its group:
+A rule that's proved has been checked by `stet prove` for every input. One that's only tested has been
+tried on examples and generated inputs, by `stet test --scripts`. In short, each group's counts, the order
+by people and most rules of the statuses are proved. **That one bug's reports share a group, and that
+different bugs' don't, is only tested.** That includes collapsing each report's trace, giving different
+traces different ids, and grouping stack overflows and reports with no stack.
+
+These are proved of each entry in the ranking, and of the one that `show` finds, from the reports in its
+group:
 - With a recorded fix, it's returning just when one of that day's errors came from the release of its
   newest fix, or a later listed one. So errors from releases older than a fix never mark it as returning.
 - With no recorded fix, it's returning just when it's back after a clear week. So it isn't if one of the
-  seven days before has no sessions, or no report in any group.
+  seven days before isn't on record.
 - If it isn't returning, it's new just when its earliest report is on that day.
 - It counts each of that day's reports, and each person once.
 - FIXED IN is its newest fix. FIRST IN is a release that it came from, and it came from no listed one
@@ -280,7 +368,7 @@ Proved of each entry in the ranking, and of the one that `show` finds, from the 
   reports stay in the same group is only tested.
 - It's quiet if no group has a report that day.
 
-Also proved:
+These are also proved:
 - A clear week can turn an ongoing group into a returning one, and changes no other status.
 - Whether an earlier day with no reports is in sessions.csv doesn't change the rates that PER 1K, USUAL,
   fading and picking up go by. That the whole ranking stays the same is only tested.
@@ -304,15 +392,11 @@ Also proved:
   frame that no pattern matches counts as the console's. Matching the patterns, and recognizing an
   overflow, are only tested.
 
-Proved of the step that collapses recursion, taken by itself:
+These are proved of the step that collapses recursion, taken by itself:
 - It leaves no function twice, keeps both ends, and doesn't change a trace with no recursion. What's kept
   is in the same order, and each function in it called the one before.
 - Going round a cycle of calls more times gives the same trace. So does any route from a function back to
   itself, unless it passes through the function that threw, or another between that and the recursion.
-
-**That one bug's reports share a group, and that different bugs' don't, is only tested.** That includes
-collapsing each report's trace, giving different traces different ids, and grouping stack overflows and
-reports with no stack.
 
 The proofs start from the reports, stacks and rows as they were read, and stop before anything is printed.
 All else is only tested, including reading the folder and the stacks, which day a report falls on, looking
@@ -321,3 +405,6 @@ Four tests compare whole rankings with a model that knows each error's true bug,
 and another compares suggestions with a slow model. The Firefox and Safari stacks in the tests are written
 by hand, and so are Chrome's odd names, quoted stacks and overflows. That a report's time is in proportion
 to its size is tested on fields of 2 MB. Its memory was only measured by hand.
+
+In src/, each claim is on the function or type that it's about, and promises/ has the terms and lemmas
+behind the ranking's. The tests that run the whole command are in scenarios/.
